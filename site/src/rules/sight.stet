@@ -1,0 +1,111 @@
+// What an umpire can see from where they stand. Seen from above, each player is a disc.
+import ./court { Point, distance_squared }
+import ./heading { Direction, direction_of }
+import ./route { Stance }
+
+part sight_lemmas
+
+pub const body_radius = 25
+pub const half_field_of_view = 45  // Degrees to each side.
+
+// `by` is the index of the nearest body that's in the way.
+pub type Sight = clear | out_of_view | blocked(by: Size)
+
+// Every body can block the view, even those of the two players in an incident. That's why an
+// umpire has to look through the gap between them.
+pub fn look(stance: Stance, target: Point, bodies: [Point]) -> Sight {
+  spec is_ahead = is_in_view(stance.place(), direction_of(stance.heading), target)
+  spec is_unblocked = every body in bodies { not is_in_the_way(stance.place(), target, body) }
+  claim (result == :clear) == (is_ahead and is_unblocked)
+  claim (result == :out_of_view) == not is_ahead
+  claim if result is :blocked(by) {
+    by < bodies.size and is_in_the_way(stance.place(), target, bodies[by])
+  }
+
+  if not is_in_view(stance.place(), direction_of(stance.heading), target) { return :out_of_view }
+  if nearest_blocker(stance.place(), target, bodies) is some(by) { :blocked(by) } else { :clear }
+}
+
+pub fn nearest_blocker(eye: Point, target: Point, bodies: [Point]) -> Size? {
+  claim (result is none) == every body in bodies { not is_in_the_way(eye, target, body) }
+  claim if result is some(by) { by < bodies.size and is_in_the_way(eye, target, bodies[by]) }
+
+  var nearest: Size? = none
+  for index, body in bodies {
+    if not is_in_the_way(eye, target, body) { continue }
+    if nearest is some(other)
+        and distance_squared(eye, bodies[other]) <= distance_squared(eye, body) {
+      continue
+    }
+
+    nearest = index
+  }
+
+  nearest
+}
+
+// A target is within 45 degrees of straight ahead if it's at least as far ahead as to the side.
+fn is_in_view(eye: Point, facing: Direction, target: Point) -> Bool {
+  // The claim says it another way: the cosine of the angle is at least the square root of a half.
+  spec dot = facing.x * (target.x - eye.x) + facing.y * (target.y - eye.y)
+  spec lengths = (facing.x * facing.x + facing.y * facing.y) * distance_squared(eye, target)
+  claim result == (dot >= 0 and 2 * dot * dot >= lengths)
+
+  (x, y) = (target.x - eye.x, target.y - eye.y)
+  proof compare_by_cosine(facing.x * x + facing.y * y, facing.x * y - facing.y * x, lengths)
+  facing.x * x + facing.y * y >= (facing.x * y - facing.y * x).abs()
+}
+
+// Whether the straight line from the eye to the target passes through the body. A line that only
+// grazes its edge gets by.
+fn is_in_the_way(eye: Point, target: Point, body: Point) -> Bool {
+  (line_x, line_y) = (target.x - eye.x, target.y - eye.y)
+  (body_x, body_y) = (body.x - eye.x, body.y - eye.y)
+  along = line_x * body_x + line_y * body_y
+  across = line_x * body_y - line_y * body_x
+  whole = distance_squared(eye, target)
+
+  if along <= 0 {
+    return distance_squared(eye, body) < body_radius * body_radius
+  }
+
+  if along >= whole {
+    return distance_squared(target, body) < body_radius * body_radius
+  }
+
+  across * across < body_radius * body_radius * whole
+}
+
+// Whether the point that's `part / whole` of the way from the eye to the target is inside the body.
+spec fn is_inside(eye: Point, target: Point, body: Point, part: Int, whole: Int) -> Bool {
+  x = whole * (body.x - eye.x) - part * (target.x - eye.x)
+  y = whole * (body.y - eye.y) - part * (target.y - eye.y)
+  x * x + y * y < body_radius * body_radius * whole * whole
+}
+
+// Nobody is blamed for missing what they could only have seen through a player.
+pub proof fn nobody_sees_through_a_body(
+  eye: Point,
+  target: Point,
+  body: Point,
+  part: Int,
+  whole: Int,
+) {
+  require 0 <= part <= whole and whole > 0
+  require is_inside(eye, target, body, part, whole)
+  claim is_in_the_way(eye, target, body)
+
+  along = (target.x - eye.x) * (body.x - eye.x) + (target.y - eye.y) * (body.y - eye.y)
+  across = (target.x - eye.x) * (body.y - eye.y) - (target.y - eye.y) * (body.x - eye.x)
+  (line, reach) = (distance_squared(eye, target), distance_squared(eye, body))
+  prove comes_inside(line, reach, along, part, whole)
+  prove distance_squared(target, body) == reach - 2 * along + line
+  prove across * across == reach * line - along * along
+  if along <= 0 {
+    nearest_at_the_eye(line, reach, along, part, whole)
+  } else if along >= line {
+    nearest_at_the_target(line, reach, along, part, whole)
+  } else {
+    nearest_in_between(line, reach, along, part, whole)
+  }
+}
