@@ -19,6 +19,12 @@ pub table Foul | title: Str    | gap: Int {
 // A fair challenge is the same move as its foul, made from a legal distance.
 pub data Challenge { tick: Size, by: Player, foul: Foul, is_fair: Bool }
 
+const fair_gap = 135
+
+pub fn Challenge.gap(self) -> Int {
+  if @is_fair { fair_gap } else { @foul.gap }
+}
+
 // Where an attacker runs, and how many degrees round from her goal side she's marked.
 pub data Lead { target: Point, marking_angle: Int }
 
@@ -29,8 +35,9 @@ pub data Script { beats: List<Beat>, challenges: List<Challenge> }
 
 type Stage = centre_pass | build_up | circle_edge
 
-pub fn write(drill: Drill) -> Script {
-  var rng = random.stream(drill.number, Int(drill.level))
+// Each draft is a different script for the same drill.
+pub fn write(drill: Drill, draft: Int = 0) -> Script {
+  var rng = random.stream(drill.number, draft * Level.all.size + Int(drill.level))
   beats = plan_beats(edit rng, drill.level)
   challenges = plan_challenges(edit rng, drill.level, beats)
   Script { beats, challenges }
@@ -87,7 +94,7 @@ fn plan_lead(edit rng: Rng, pair: Pair, stage: Stage, is_mirrored: Bool) -> Lead
   (left, right, top, bottom) = ground(pair, stage)
   (x, y) = (rng.between(left, right), rng.between(top, bottom))
   target = Point { x, y: if is_mirrored { court.width - y } else { y } }
-  Lead { target, marking_angle: rng.between(-60, 60) }
+  Lead { target, marking_angle: rng.between(-45, 45) }
 }
 
 // The centre pass is left clean, to give the trainee a moment to settle.

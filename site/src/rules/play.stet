@@ -1,0 +1,52 @@
+// A whole attack, worked out before the trainee sees any of it.
+import ./court { Point, distance }
+import ./drill { Drill }
+import ./movement
+import ./players { Player }
+import ./route { Stance }
+import ./script { Challenge, Foul, Script }
+import ./sight { Sight }
+
+// `place` is the middle of the gap between the two players, which is what an umpire has to see.
+pub data Incident { tick: Size, foul: Foul, offender: Player, place: Point, bodies: List<Point> }
+
+pub data Play { drill: Drill, plan: Script, frames: List<List<Point>>, incidents: List<Incident> }
+
+// Now and then a defender gets stuck in traffic, and a challenge doesn't come off as it was
+// written. That draft is dropped, so that a trainee is never marked on a foul that didn't look like
+// one.
+pub fn Play.new(drill: Drill) -> Play {
+  var draft = 0
+  loop {
+    plan = script.write(drill, draft)
+    frames = movement.act_out(plan, drill.level)
+    if plan.challenges.all(challenge => came_off(challenge, frames[challenge.tick])) {
+      fouls = plan.challenges.filter(challenge => not challenge.is_fair)
+      incidents = fouls.map(challenge => incident_of(challenge, frames[challenge.tick]))
+      return Play { drill, plan, frames, incidents }
+    }
+
+    draft += 1
+  }
+}
+
+// The two players are the right distance apart, in this umpire's half, with nobody between them.
+fn came_off(challenge: Challenge, bodies: [Point]) -> Bool {
+  gap = distance(bodies[challenge.by.index()], bodies[challenge.by.opponent().index()])
+  place = incident_of(challenge, bodies).place
+  (gap - challenge.gap()).abs() <= 4
+    and place.x >= court.centre.x
+    and bodies.count(body => distance(body, place) <= 75) == 2
+}
+
+fn incident_of(challenge: Challenge, bodies: [Point]) -> Incident {
+  (a, b) = (bodies[challenge.by.index()], bodies[challenge.by.opponent().index()])
+  place = Point { x: (a.x + b.x) / 2, y: (a.y + b.y) / 2 }
+  Incident { tick: challenge.tick, foul: challenge.foul, offender: challenge.by, place, bodies }
+}
+
+pub fn Play.last_tick(self) -> Size { @frames.size - 1 }
+
+// This is the one test of whether an incident was visible, for the trainee and the suggestion
+// alike.
+pub fn Incident.sight_from(self, stance: Stance) -> Sight { sight.look(stance, @place, @bodies) }

@@ -1,0 +1,42 @@
+import ./players { attacker, everyone }
+import ./whistles { answer_limit }
+
+test "players stay onside, keep apart and never jump from place to place" (
+  drill: Drill,
+  start: u16,
+) {
+  play = Play(drill)
+  from = 1 + start % (play.frames.size - 40)
+  for tick in from..from + 40 {
+    for index, player in everyone {
+      place = play.frames[tick][index]
+      expect place.is_on_court() and player.pair.from_x < place.x < player.pair.to_x
+      expect player.pair.may_enter_circle or distance(place, court.goal_post) > 490
+      expect distance(place, play.frames[tick - 1][index]) <= 30
+      expect play.frames[tick][..index].all(other => distance(place, other) > 2 * sight.body_radius)
+    }
+  }
+}
+
+test "the player with the ball never steps, and the shot is from inside the circle" (drill: Drill) {
+  play = Play(drill)
+  for number, beat in play.plan.beats {
+    (holder, caught) = (attacker(beat.holder).index(), number * drill.level.beat_ticks)
+    expect play.frames[caught + drill.level.beat_ticks][holder] == play.frames[caught][holder]
+    if beat.receiver is none {
+      expect distance(play.frames[caught][holder], court.goal_post) < 490
+    }
+  }
+}
+
+test "a foul is closer than 0.9 m, and leaves time to whistle before the end" (drill: Drill) {
+  play = Play(drill)
+  expect play.incidents.size == drill.level.fouls
+  for incident in play.incidents {
+    frame = play.frames[incident.tick]
+    expect incident.bodies == frame
+    expect distance(frame[incident.offender.index()], incident.place) <= 45
+    expect distance(frame[incident.offender.opponent().index()], incident.place) <= 45
+    expect incident.tick + answer_limit <= play.last_tick()
+  }
+}
