@@ -1,0 +1,108 @@
+// Works out, with hindsight, a route that would have seen more of a play's incidents.
+import ./ball { ball_at }
+import ./court { Spot, distance, last_spot, place_of }
+import ./heading { heading_to }
+import ./play { Incident, Play }
+import ./route { Route, Stance, widest_turn }
+
+// This is long enough to turn to any heading.
+const turning_ticks = 180 / widest_turn
+
+// Seeing one more incident outweighs everything else. Among routes that see as many, the planner
+// likes a wide gap to look through, being close, and little running.
+const worth_of_seeing = 1_000_000
+const worth_of_spare_spot = 60
+const enough_spare_spots = 5
+const centimetres_to_lose_a_point = 4
+const cost_of_a_step = 3
+
+pub fn count_seen(incidents: [Incident], run: Route) -> Size {
+  incidents.count(incident => incident.sight_from(run.at(incident.tick)) == :clear)
+}
+
+// Returns none if the trainee saw as many as the best route does.
+pub fn suggest(attack: Play, run: Route) -> Route? {
+  claim if result is some(better) {
+    count_seen(attack.incidents, better) > count_seen(attack.incidents, run)
+      and better.stances[0] == run.stances[0]
+  }
+
+  best = best_route(attack, run.stances[0])
+  if count_seen(attack.incidents, best) > count_seen(attack.incidents, run) { best } else { none }
+}
+
+// Runs to the spot for each incident in turn, and watches the ball until it's time to look there.
+fn best_route(attack: Play, start: Stance) -> Route {
+  claim result.stances[0] == start
+
+  spots = best_spots(attack.incidents, start.spot)
+  var run = Route(start)
+  for tick in 1..=attack.last_tick() {
+    var spot = run.latest().spot, watched = ball_at(attack, F64(tick)).place.rounded(), from = spot
+    if attack.incidents.find_where(incident => incident.tick >= tick) is some(next) {
+      spot = spots[next]
+      if attack.incidents[next].tick - tick < turning_ticks {
+        (watched, from) = (attack.incidents[next].place, spot)
+      }
+    }
+
+    run.step_toward(Stance { spot, heading: heading_to(place_of(from), watched) })
+  }
+
+  run
+}
+
+// A spot for each incident so far.
+data Plan { spots: List<Spot>, end: Spot, worth: Int }
+
+// After each incident, this keeps the best plan that ends at each spot that can be reached in time.
+fn best_spots(incidents: [Incident], start: Spot) -> List<Spot> {
+  var plans: List<Plan> = [Plan { spots: [], end: start, worth: 0 }], tick = 0
+  for incident in incidents {
+    is_clear = clear_spots(incident)
+    var longer = List<Plan>()
+    for spot in 0..=last_spot {
+      before = best_way_to(spot, plans, incident.tick - tick) else continue
+      worth = before.worth_on_reaching(spot) + worth_of_spot(spot, incident, is_clear)
+      longer.push(Plan { spots: before.spots + [spot], end: spot, worth })
+    }
+
+    (plans, tick) = (longer, incident.tick)
+  }
+
+  best = plans.max_by(plan => plan.worth) else panic("standing still is always possible")
+  best.spots
+}
+
+fn best_way_to(spot: Spot, plans: [Plan], steps: Int) -> Plan? {
+  var best: Int? = none
+  for index, plan in plans {
+    if (plan.end - spot).abs() > steps { continue }
+    if best is some(other)
+        and plans[other].worth_on_reaching(spot) >= plan.worth_on_reaching(spot) {
+      continue
+    }
+
+    best = index
+  }
+
+  plans[try best]
+}
+
+fn Plan.worth_on_reaching(self, spot: Spot) -> Int { @worth - cost_of_a_step * (@end - spot).abs() }
+
+fn worth_of_spot(spot: Spot, incident: Incident, is_clear: [Bool]) -> Int {
+  remoteness = distance(place_of(spot), incident.place) / centimetres_to_lose_a_point
+  if not is_clear[spot] { return -remoteness }
+  nearby =
+    is_clear[max(spot - enough_spare_spots, 0)..min(spot + enough_spare_spots, last_spot) + 1]
+  worth_of_seeing + worth_of_spare_spot * nearby.count(it => it) - remoteness
+}
+
+// For each spot, whether an umpire who stood there and faced the incident would have seen it.
+pub fn clear_spots(incident: Incident) -> List<Bool> {
+  List.filled_by(last_spot + 1, spot => {
+    heading = heading_to(place_of(spot), incident.place)
+    incident.sight_from(Stance { spot, heading }) == :clear
+  })
+}
