@@ -1,0 +1,58 @@
+// One instant of a play, as one umpire had it. The map and the umpire's view both draw a Scene.
+import ../rules/ball { Ball, ball_at, place_at }
+import ../rules/heading { turn_between }
+import ../rules/play { Play }
+import ../rules/players { Player, everyone }
+import ../rules/route { Route }
+import ../rules/sight
+import ../rules/vector { Vector }
+
+const flash_ticks = 12.0
+
+pub data Viewpoint { place: Vector, heading: F64 }
+pub data Figure { key player: Player, place: Vector, is_hidden: Bool }
+pub data Flash { place: Vector, radius: F64 }
+
+pub data Scene {
+  umpire: Viewpoint,
+  figures: List<Figure>,
+  ball: Ball,
+  is_ball_hidden: Bool,
+  flash: Flash?,
+}
+
+// `time` is in ticks, and may fall between two.
+pub fn Scene.new(attack: Play, run: Route, time: F64) -> Scene {
+  tick = time.floor().to_int_clamped(0, attack.last_tick())
+  (stance, bodies) = (run.at(tick), attack.frames[tick])
+  figures = everyone.map(player => {
+    own = bodies[player.index()]
+    is_hidden = sight.look(stance, own, bodies.filter(body => body != own)) != :clear
+    Figure { player, place: place_at(attack, player, time), is_hidden }
+  })
+
+  in_play = ball_at(attack, time)
+  Scene {
+    umpire: viewpoint(run, tick, time - F64(tick)),
+    figures,
+    ball: in_play,
+    is_ball_hidden: sight.look(stance, in_play.place.rounded(), []) != :clear,
+    flash: flash_at(attack, run, time),
+  }
+}
+
+fn viewpoint(run: Route, tick: Size, share: F64) -> Viewpoint {
+  (from, to) = (run.at(tick), run.at(tick + 1))
+  Viewpoint {
+    place: Vector.at(from.place()).mixed(Vector.at(to.place()), share),
+    heading: F64(from.heading) + F64(turn_between(from.heading, to.heading)) * share,
+  }
+}
+
+// An incident flashes only if it was visible, by the same rule that the debrief uses.
+fn flash_at(attack: Play, run: Route, time: F64) -> Flash? {
+  incident = try attack.incidents.first_where(it => 0.0 <= time - F64(it.tick) < flash_ticks)
+  radius = attack.drill.level.flash
+  if radius == 0.0 or incident.sight_from(run.at(incident.tick)) != :clear { return none }
+  Flash { place: Vector.at(incident.place), radius }
+}
