@@ -1,17 +1,14 @@
-import ./drawing/court_map { CourtMap }
-import ./drawing/scene { Scene }
-import ./rules/drill { Drill }
-import ./rules/play { Play }
-import ./rules/route { Route, Stance }
+// Sightline, in which a trainee netball umpire learns what their position let them see.
+import icons { Icon }
+import ./keys
+import ./screens/courtside { Courtside }
 
 view Page() {
-  live attack = Play(Drill { level: :schools, number: 1 })
-
-  <main class="flow dark">
-    <h1>"Sightline"</h1>
-    <CourtMap
-      shown={Scene(@attack, Route(Stance { spot: 20, heading: 270 }), 0.0)}
-      aria-label="The court from above"
-    />
-  </main>
+  <div class="page dark" on.keydown={keys.press(event)} on.keyup={keys.release(event)}>
+    <header class="row">
+      <h1><Icon name={icons.scan_eye}/>"Sightline"</h1>
+      <span class="muted wide-only">"Netball umpire positioning"</span>
+    </header>
+    <main><Courtside/></main>
+  </div>
 }

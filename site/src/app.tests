@@ -1,7 +1,142 @@
-import test_tabs { css, open_tab }
+import test_tabs { css, role, wait }
+import ./helpers { open_page, start_play, umpire_on_map }
 
-test "the map has both teams" with test_tabs {
-  tab = open_tab("/")
-  expect tab.count(css(".map .player.gold")) == 7
-  expect tab.count(css(".map .player.green")) == 7
+with test_tabs
+
+test "nothing moves or whistles before the play starts" {
+  tab = open_page()
+  tab.key_down("d")
+  wait(1s)
+  expect umpire_on_map(tab) == (1530.0, 1625.0, 270.0)
+  expect tab.count(css(".map .player")) == 14
+}
+
+test "D runs at four metres a second, round the corner and no further than the post" {
+  tab = start_play()
+  tab.key_down("d")
+  wait(1s)
+  before = umpire_on_map(tab).0
+  wait(1s)
+  expect umpire_on_map(tab).0 - before == 400.0
+  wait(6s)
+  expect umpire_on_map(tab).0 == 3150.0 and umpire_on_map(tab).1 == 825.0
+  tab.key_up("d")
+  tab.key_down("a")
+  wait(8s)
+  expect umpire_on_map(tab).0 == 1350.0 and umpire_on_map(tab).1 == 1625.0
+}
+
+test "turning away fades every player, and watching the ball brings some back" {
+  tab = start_play()
+  tab.key_down("right")
+  wait(1800ms)
+  tab.key_up("right")
+  wait(1s)
+  expect tab.count(css(".map .player.hidden")) == 14
+  expect tab.attribute("Watch the ball", "aria-pressed") == "false"
+  tab.press("up")
+  wait(1s)
+  expect tab.count(css(".map .player.hidden")) < 14
+}
+
+test "a double tap or a held key is one whistle" {
+  tab = start_play()
+  tab.press("space")
+  tab.press("space")
+  expect tab.texts(role(:status)) == ["1 whistle"]
+  wait(1s)
+  tab.key_down("space")
+  wait(1s)
+  tab.key_repeat("space")
+  tab.key_up("space")
+  expect tab.texts(role(:status)) == ["2 whistles"]
+}
+
+test "a long press of the button is one whistle, and Enter works on it too" {
+  tab = start_play()
+  tab.hover("Whistle")
+  tab.pointer_down()
+  wait(1s)
+  tab.pointer_up()
+  expect tab.texts(role(:status)) == ["1 whistle"]
+  tab.press_in("Whistle", "enter")
+  expect tab.texts(role(:status)) == ["2 whistles"]
+}
+
+test "Space whistles even when another button has the focus" {
+  tab = start_play()
+  tab.press_in("Pause", "space")
+  expect tab.texts(role(:status)) == ["1 whistle"]
+  expect not tab.is_visible("Paused")
+}
+
+test "a pause stops the clock and the whistle, and lets go of the keys" {
+  tab = start_play()
+  tab.key_down("d")
+  wait(1s)
+  tab.press("p")
+  expect tab.is_visible("Paused")
+  wait(5s)
+  tab.click("Whistle")
+  expect tab.texts(role(:timer)) == ["30 s left"] and tab.texts(role(:status)) == ["0 whistles"]
+  tab.click("Resume")
+  wait(1s)
+  stopped = umpire_on_map(tab).0
+  wait(1s)
+  expect umpire_on_map(tab).0 == stopped and tab.texts(role(:timer)) == ["28 s left"]
+}
+
+test "a play that's left starts afresh" {
+  tab = start_play()
+  tab.key_down("d")
+  tab.press("space")
+  wait(2s)
+  tab.click("Pause")
+  tab.click("Leave this play")
+  tab.click("Start the play")
+  expect tab.texts(role(:timer)) == ["31 s left"] and tab.texts(role(:status)) == ["0 whistles"]
+  wait(1s)
+  expect umpire_on_map(tab).0 == 1530.0
+}
+
+test "pressing the map runs to a place outside the lines, and looks at one inside" {
+  tab = start_play()
+  for (x, y) in [(2150.0, 1700.0), (2650.0, 1125.0)] {
+    tab.point_at(css(".map"), x, y)
+    tab.pointer_down()
+    tab.pointer_up()
+  }
+
+  tab.point_at(css(".map"), 1000.0, 1700.0)
+  wait(500ms)
+  expect umpire_on_map(tab).0 <= 1730.0
+  wait(2s)
+  expect umpire_on_map(tab) == (2150.0, 1625.0, 315.0)
+}
+
+test "one thumb whistles while the other runs, and an interrupted touch stops the run" {
+  tab = start_play()
+  tab.finger_down("Run right", 10.0, 10.0)
+  wait(1s)
+  tab.finger_down("Whistle", 10.0, 10.0, finger: 2)
+  expect tab.texts(role(:status)) == ["1 whistle"]
+  tab.cancel_touch()
+  wait(500ms)
+  stopped = umpire_on_map(tab).0
+  wait(1s)
+  expect stopped > 1800.0 and umpire_on_map(tab).0 == stopped
+}
+
+test "a play can't start without a number from 1 to 999" {
+  tab = open_page()
+  for wrong in ["", "0", "1000", "two"] {
+    tab.type("Play number", wrong)
+    tab.press("enter")
+    expect tab.is_disabled("Start the play") and tab.is_visible("Choose a play from 1 to 999.")
+  }
+
+  tab.type("Play number", "999")
+  tab.click("National")
+  tab.click("Start the play")
+  expect tab.texts(role(:timer)) == ["37 s left"]
 }

@@ -10,7 +10,7 @@ pub table Level | title: Str | beats: Size | beat_ticks: Size | fouls: Size | fa
 }
 
 pub const last_play_number = 999
-pub type PlayNumber = Int where 1 <= it <= last_play_number, "Choose a play from 1 to 999."
+pub type PlayNumber = Int where 1 <= it <= last_play_number
 
 pub data Drill { level: Level, number: PlayNumber }
 

@@ -1,0 +1,9 @@
+import ./rules/route { ticks_per_second }
+
+// If the browser stalls for longer than this, the play waits, so that nothing goes by undrawn.
+const longest_frame_ms = 100.0
+
+// How far play moves on between two frames, whose times are in milliseconds.
+pub fn ticks_between(last_frame: F64, now: F64) -> F64 {
+  (now - last_frame).clamp(0.0, longest_frame_ms) * F64(ticks_per_second) / 1000.0
+}

@@ -1,0 +1,43 @@
+// The screen for choosing a play and umpiring it.
+import ../drawing/court_map { CourtMap, place_under }
+import ../drawing/scene { Scene }
+import ../session
+import ./pads { MovePad, WhistlePad }
+import ./setup { Briefing, Chooser }
+
+pub view Courtside() {
+  live shown = Scene(session.attack, session.trainee.run, session.trainee.time)
+  live is_ready = session.phase == :ready
+
+  <div class="courtside" class.ready={@is_ready}>
+    <div class="stage">
+      if session.phase == :paused { <Paused/> }
+    </div>
+    <div class="left">
+      if @is_ready { <Briefing/> } else { <MovePad/> }
+    </div>
+    <div class="overhead">
+      <CourtMap
+        shown={@shown}
+        aria-label="The court from above"
+        on.pointerdown={session.point_at(place_under(event).rounded())}
+        on.pointermove={
+          if event.pressure > 0.0 or event.touch { session.point_at(place_under(event).rounded()) }
+        }
+      />
+    </div>
+    <div class="right">
+      if @is_ready { <Chooser/> } else { <WhistlePad/> }
+    </div>
+  </div>
+}
+
+view Paused() {
+  <div class="paused">
+    <h2>"Paused"</h2>
+    <div class="row">
+      <button class="primary" autofocus on.click={session.resume()}>"Resume"</button>
+      <button on.click={session.set_up(session.chosen)}>"Leave this play"</button>
+    </div>
+  </div>
+}

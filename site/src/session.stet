@@ -1,0 +1,76 @@
+// The state of the page: which play is chosen, and how the trainee's go at it stands.
+import ./frames { ticks_between }
+import ./rules/attempt { Attempt }
+import ./rules/controls { Controls, Move }
+import ./rules/court { Point }
+import ./rules/drill { Drill }
+import ./rules/play { Play }
+
+pub type Phase = ready | running | paused | finished
+
+pub var phase = Phase.ready
+pub var chosen = Drill { level: :schools, number: 1 }
+pub var trainee = Attempt()
+pub var wishes = Controls()
+
+pub live attack = Play(@chosen)
+
+pub fn set_up(next: Drill) {
+  @chosen = next
+  @trainee = Attempt()
+  @wishes = Controls()
+  @phase = :ready
+}
+
+pub fn start(next: Drill) {
+  set_up(next)
+  @phase = :running
+}
+
+pub fn pause() {
+  if @phase == :running { @phase = :paused }
+  @wishes.release_all()
+}
+
+pub fn resume() {
+  if @phase == :paused { @phase = :running }
+}
+
+pub fn whistle() {
+  if @phase == :running { _ = @trainee.whistle() }
+}
+
+pub fn hold(move: Move) {
+  if @phase == :running { @wishes.hold(move) }
+}
+
+pub fn release(move: Move) { @wishes.release(move) }
+
+pub fn watch_ball() {
+  if @phase == :running { @wishes.watch_ball() }
+}
+
+pub fn point_at(place: Point) {
+  if @phase == :running { @wishes.point_at(place) }
+}
+
+task run_play {
+  run while @phase == :running
+
+  var last_frame = await Window.next_frame()
+  while @trainee.tick() < @attack.last_tick() {
+    now = await Window.next_frame()
+    @trainee.advance(@attack, @wishes, ticks_between(last_frame, now))
+    last_frame = now
+  }
+
+  @phase = :finished
+}
+
+// In another window the trainee can't whistle, and a key that they let go is never reported.
+task pause_when_away {
+  loop {
+    await Window.wait_for(["blur"])
+    pause()
+  }
+}
