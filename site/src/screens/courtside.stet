@@ -1,5 +1,7 @@
 // The screen for choosing a play and umpiring it.
+import ../drawing/camera { Camera }
 import ../drawing/court_map { CourtMap, place_under }
+import ../drawing/eye_view { EyeView }
 import ../drawing/scene { Scene }
 import ../session
 import ./pads { MovePad, WhistlePad }
@@ -11,6 +13,7 @@ pub view Courtside() {
 
   <div class="courtside" class.ready={@is_ready}>
     <div class="stage">
+      <EyeView lens={Camera(@shown.umpire)} aria-label="Your view of the play"/>
       if session.phase == :paused { <Paused/> }
     </div>
     <div class="left">
