@@ -10,7 +10,7 @@ const yard = rectangle(-700.0, -600.0, length + 700.0, width + 600.0)
 
 // Each band of the wall's paint goes from the ground up to a height.
 const wall_bands: List<(F64, Literal)> = [
-  (112.0, "#f4e7c8"), (104.0, "#1f2622"), (30.0, "#d9b422"), (20.0, "#137a43"),
+  (112.0, "#2a302c"), (107.0, "#efe4cb"), (30.0, "#d9b422"), (20.0, "#137a43"),
 ]
 
 // Someone or something that stands outside the wall. `variety` picks its size and its colors.
@@ -33,10 +33,10 @@ const spectators = List.filled_by(44, i => {
 })
 
 pub view Ground(lens: Camera) {
-  <path d={mountains(lens, 0.15, 0.0)} fill="#7fa0c9"/>
-  <path d={mountains(lens, 0.1, 2.0)} fill="#54849f"/>
-  <path d={mountains(lens, 0.05, 5.0)} fill="#3d7a63"/>
-  <rect y={horizon - 1.0} width={picture_width} height={picture_height} fill="#356b4b"/>
+  <path d={mountains(lens, 0.15, 0.0)} fill="#93b2d9"/>
+  <path d={mountains(lens, 0.1, 2.0)} fill="#6b9ab5"/>
+  <path d={mountains(lens, 0.05, 5.0)} fill="#6aa88a"/>
+  <rect y={horizon - 1.0} width={picture_width} height={picture_height} fill="#9cc7a0"/>
   for palm in palms if lens.takes_in(palm.place, 300.0) {
     <g transform={lens.standing_at(palm.place)}><Palm variety={palm.variety}/></g>
   }
@@ -77,7 +77,7 @@ view Spectator(variety: Int) {
     width="42"
     height={@height - 40}
     rx="16"
-    fill="hsl({variety * 67 % 360} 25% 62%)"
+    fill="hsl({variety * 67 % 360} 30% 66%)"
   />
   <circle cy={-@height - 11} r="12" fill="hsl(22 38% {22 + variety * 7 % 16}%)"/>
 }

@@ -6,11 +6,12 @@ import ../rules/players { Player, everyone }
 import ../rules/route { Route }
 import ../rules/sight
 import ../rules/vector { Vector }
+import ./pose { Pose }
 
 const flash_ticks = 12.0
 
 pub data Viewpoint { place: Vector, heading: F64 }
-pub data Figure { key player: Player, place: Vector, is_hidden: Bool }
+pub data Figure { key player: Player, place: Vector, pose: Pose, is_hidden: Bool }
 pub data Flash { place: Vector, radius: F64 }
 
 pub data Scene {
@@ -25,13 +26,14 @@ pub data Scene {
 pub fn Scene.new(attack: Play, run: Route, time: F64) -> Scene {
   tick = time.floor().to_int_clamped(0, attack.last_tick())
   (stance, bodies) = (run.at(tick), attack.frames[tick])
+  in_play = ball_at(attack, time)
   figures = everyone.map(player => {
     own = bodies[player.index()]
     is_hidden = sight.look(stance, own, bodies.filter(body => body != own)) != :clear
-    Figure { player, place: place_at(attack, player, time), is_hidden }
+    place = place_at(attack, player, time)
+    Figure { player, place, pose: Pose(attack, player, in_play, time), is_hidden }
   })
 
-  in_play = ball_at(attack, time)
   Scene {
     umpire: viewpoint(run, tick, time - F64(tick)),
     figures,

@@ -13,7 +13,7 @@ pub view Courtside() {
 
   <div class="courtside" class.ready={@is_ready}>
     <div class="stage">
-      <EyeView lens={Camera(@shown.umpire)} aria-label="Your view of the play"/>
+      <EyeView shown={@shown} lens={Camera(@shown.umpire)} aria-label="Your view of the play"/>
       if session.phase == :paused { <Paused/> }
     </div>
     <div class="left">
