@@ -8,12 +8,12 @@ import ./shapes { line_through, pair, polygon }
 const skin_tones: List<Literal> = ["#6b4026", "#4e2e1c", "#8a5634", "#5c3620", "#a06a42"]
 
 pub view Athlete(figure: Figure, lens: Camera) {
-  live outward = (figure.place - lens.place).resized(1.0)
-  live skin = skin_tones[figure.player.index() % skin_tones.size]
-  live lean = figure.pose.lean.along(@outward.turned_right())
-  live turn = figure.pose.facing.along(@outward.turned_right())
-  live feet = figure.pose.feet.map(foot => flatten(foot, @outward))
-  live hands = figure.pose.hands.map(hand => flatten(hand, @outward))
+  outward = (figure.place - lens.place).resized(1.0)
+  skin = skin_tones[figure.player.index() % skin_tones.size]
+  lean = figure.pose.lean.along(outward.turned_right())
+  turn = figure.pose.facing.along(outward.turned_right())
+  feet = figure.pose.feet.map(foot => flatten(foot, outward))
+  hands = figure.pose.hands.map(hand => flatten(hand, outward))
 
   <g
     class="athlete {figure.player.team.name}"
@@ -21,22 +21,22 @@ pub view Athlete(figure: Figure, lens: Camera) {
     transform={lens.standing_at(figure.place)}
   >
     <ellipse class="shade" rx="36" ry="6"/>
-    <path class="legs" stroke={@skin} d={legs(@feet, @turn)}/>
+    <path class="legs" stroke={skin} d={legs(feet, turn)}/>
     <path
       class="shoes"
-      d={@feet.map(foot => line_through([foot, foot + Vector { x: @turn * 9.0 }])).join("")}
+      d={feet.map(foot => line_through([foot, foot + Vector { x: turn * 9.0 }])).join("")}
     />
-    <path class="arms" stroke={@skin} d={arms_and_neck(@hands, @lean)}/>
-    <path class="dress" d={dress(@lean)}/>
-    <g transform="translate({pair(Vector { x: @lean * 0.75, y: -128.0 })})">
+    <path class="arms" stroke={skin} d={arms_and_neck(hands, lean)}/>
+    <path class="dress" d={dress(lean)}/>
+    <g transform="translate({pair(Vector { x: lean * 0.75, y: -128.0 })})">
       <rect class="bib" x="-14" y="-10" width="28" height="20" rx="3"/>
       <text y="5.5">{figure.player.bib()}</text>
     </g>
-    <g transform="translate({pair(Vector { x: @lean * 1.3, y: -167.0 })})">
-      <circle class="hair" cx={-@turn * 9.0} cy="-11" r="6.5"/>
+    <g transform="translate({pair(Vector { x: lean * 1.3, y: -167.0 })})">
+      <circle class="hair" cx={-turn * 9.0} cy="-11" r="6.5"/>
       <circle class="hair" r="12.5"/>
-      if figure.pose.facing.along(@outward) < 0.6 {
-        <circle cx={@turn * 3.5} cy="3" r="10" fill={@skin}/>
+      if figure.pose.facing.along(outward) < 0.6 {
+        <circle cx={turn * 3.5} cy="3" r="10" fill={skin}/>
       }
     </g>
   </g>
