@@ -12,3 +12,9 @@
 
 .gold { --kit: #fed100; }
 .green { --kit: #0fae57; }
+
+.lesson-good { --lesson: #6fe89a; }
+.lesson-position { --lesson: #ff8577; }
+.lesson-reaction { --lesson: #ffc94d; }
+.lesson-guess { --lesson: #d3a6ff; }
+.verdict { color: var(--lesson); font-weight: 600; }

@@ -2,6 +2,8 @@
 import icons { Icon }
 import ./keys
 import ./screens/courtside { Courtside }
+import ./screens/debrief { Debrief }
+import ./session
 
 view Page() {
   <div class="page dark" on.keydown={keys.press(event)} on.keyup={keys.release(event)}>
@@ -9,6 +11,16 @@ view Page() {
       <h1><Icon name={icons.scan_eye}/>"Sightline"</h1>
       <span class="muted wide-only">"Netball umpire positioning"</span>
     </header>
-    <main><Courtside/></main>
+    <main>
+      if session.phase == :finished {
+        <Debrief
+          attack={session.attack}
+          run={session.trainee.run}
+          whistles={session.trainee.whistles}
+        />
+      } else {
+        <Courtside/>
+      }
+    </main>
   </div>
 }

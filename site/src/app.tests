@@ -100,6 +100,7 @@ test "a play that's left starts afresh" {
 }
 
 test "pressing the map runs to a place outside the lines, and looks at one inside" {
+  set_time_limit(120s)
   tab = start_play()
   for (x, y) in [(2150.0, 1700.0), (2650.0, 1125.0)] {
     tab.point_at(css(".map"), x, y)

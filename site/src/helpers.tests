@@ -1,4 +1,4 @@
-import test_tabs { BrowserTab, css, open_tab }
+import test_tabs { BrowserTab, css, open_tab, wait }
 
 // Ten frames a second is the fewest at which play keeps to the clock.
 pub fn open_page() -> BrowserTab {
@@ -22,4 +22,30 @@ pub fn umpire_on_map(tab: BrowserTab) -> (F64, F64, F64) {
 pub fn numbers_in(tab: BrowserTab, selector: Str, attribute: Str) -> List<F64> {
   text = tab.attribute(css(selector), attribute) else panic("{selector} has no {attribute}")
   text.replace("(", " ").replace(")", " ").words().list().filter_map(word => word.to_float())
+}
+
+// Umpires the rest of a Schools play, and whistles at each of these times since now.
+pub fn finish_play(tab: BrowserTab, whistles: [Duration]) {
+  var now = 0s
+  for time in whistles {
+    wait(time - now)
+    tab.press("space")
+    now = time
+  }
+
+  wait(31s - now)
+}
+
+// Umpires Schools play 12 without leaving (1530, 1625) or looking away from the ball. Its
+// incidents:
+// 1. At 4.50 s and (2745, 705), on a bearing of 323 while the umpire faces 277.
+// 2. At 9.90 s and (2070, 1332), in the open.
+// 3. At 15.55 s and (2902, 552), in the open.
+// 4. At 21.55 s and (2494, 487). Green WA is at (1922, 1159), 2 cm from the sightline.
+pub fn debrief_of_play_12(whistles: [Duration]) -> BrowserTab {
+  tab = open_page()
+  tab.type("Play number", "12")
+  tab.click("Start the play")
+  finish_play(tab, whistles)
+  tab
 }

@@ -16,7 +16,7 @@ pub table Verdict | title: Str             | lesson: Lesson {
   late            | "Late whistle"         | :reaction
   missed          | "Missed in plain view" | :reaction
   blocked         | "View blocked"         | :position
-  facing_away     | "Facing away"          | :position
+  facing_away     | "Out of view"          | :position
   guessed         | "Lucky guess"          | :guess
 }
 

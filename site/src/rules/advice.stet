@@ -1,0 +1,75 @@
+// The debrief's sentences.
+import ./court { distance, spot_spacing }
+import ./heading { heading_to, turn_between }
+import ./planner { clear_spots }
+import ./play { Incident, Play }
+import ./players { everyone }
+import ./review { Finding }
+import ./route { Stance, ticks_per_second }
+import ./whistles { answer_limit }
+
+pub fn seconds(ticks: Int) -> Text { "{(F64(ticks) / F64(ticks_per_second)).to_fixed(2)} s" }
+
+fn metres(centimetres: Int) -> Text { "{(F64(centimetres) / 100.0).to_fixed(1)} m" }
+
+pub fn what_happened(incident: Incident) -> Text {
+  "{incident.foul.title} by {incident.offender.title()} on {incident.offender.opponent().title()}"
+}
+
+pub fn about_sight(incident: Incident, stance: Stance) -> Text {
+  match incident.sight_from(stance) {
+    :clear => "You had a clear view from {metres(distance(stance.place(), incident.place))}."
+    :blocked(index) if everyone[index].pair == incident.offender.pair => "You were in line with the pair, so {everyone[index].title()} hid the gap. {remedy(incident, stance)}"
+    :blocked(index) => "{everyone[index].title()} was in the way. {remedy(incident, stance)}"
+    :out_of_view => {
+      turn = turn_between(stance.heading, heading_to(stance.place(), incident.place))
+      "It was {turn.abs()}° to your {side(turn)}, outside your view. {remedy(incident, stance)}"
+    }
+  }
+}
+
+fn remedy(incident: Incident, stance: Stance) -> Text {
+  var moves = List<Int>()
+  for spot, is_clear in clear_spots(incident) {
+    if is_clear { moves.push(spot - stance.spot) }
+  }
+
+  match moves.min_by(steps => steps.abs()) {
+    none => "It couldn't be seen from anywhere on your lines."
+    some(0) => "Turning would have been enough."
+    some(steps) =>
+      "The nearest clear view was {metres(steps.abs() * spot_spacing)} to your {side(steps)}."
+  }
+}
+
+fn side(amount: Int) -> Text {
+  if amount < 0 { "left" } else { "right" }
+}
+
+pub fn about_whistle(finding: Finding) -> Text {
+  ticks = finding.reaction
+    else return if finding.sight == :clear {
+      "You didn't whistle in the three seconds after it."
+    } else {
+      "You were right not to whistle for what you couldn't see."
+    }
+
+  match finding.verdict() {
+    :late => "You whistled after {seconds(ticks)}. Aim for a second or less."
+    :guessed => "You whistled after {seconds(ticks)} without having seen it, so that was a guess."
+    else => "You whistled after {seconds(ticks)}."
+  }
+}
+
+// What may have prompted a whistle that answered no incident.
+pub fn about_stray(attack: Play, tick: Size) -> Text {
+  if attack.incidents.any(incident => 0 < incident.tick - tick <= ticks_per_second) {
+    return "Too early: the foul hadn't happened yet"
+  }
+
+  match attack.plan.challenges.last_where(challenge => 0 <= tick - challenge.tick <= answer_limit) {
+    some(challenge) if challenge.is_fair => "A fair challenge by {challenge.by.title()}"
+    some(_) => "A second whistle for the same foul"
+    none => "No foul in the last three seconds"
+  }
+}

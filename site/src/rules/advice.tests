@@ -1,0 +1,51 @@
+import ./court { Point }
+import ./drill { Drill }
+import ./players { defender }
+import ./script { Challenge, Script }
+
+// This umpire stands at (2150, 1625), ten metres from the incident.
+const umpire = Stance { spot: 40, heading: 270 }
+
+// The first body is that of Gold GS.
+fn contact(bodies: List<Point>) -> Incident {
+  Incident {
+    tick: 100,
+    foul: :contact,
+    offender: defender(:centre),
+    place: Point { x: 2150, y: 625 },
+    bodies,
+  }
+}
+
+test "advice names the blocker, and the shortest move that clears her" {
+  // She's halfway along, so the umpire has to move twice the 15 cm by which she covers the line.
+  screened = contact([Point { x: 2160, y: 1125 }])
+  expect about_sight(screened, umpire)
+    == "Gold GS was in the way. The nearest clear view was 0.4 m to your left."
+  expect about_sight(Incident { ..screened, offender: defender(:goal_shooter) }, umpire)
+    .starts_with("You were in line with the pair, so Gold GS hid the gap.")
+  expect about_sight(contact([Point { x: 2150, y: 625 }]), umpire)
+    .ends_with("anywhere on your lines.")
+}
+
+test "advice says which way to turn" {
+  expect about_sight(contact([]), umpire) == "You had a clear view from 10.0 m."
+  expect about_sight(contact([]), Stance { ..umpire, heading: 200 })
+    == "It was 70° to your right, outside your view. Turning would have been enough."
+}
+
+test "a stray whistle is explained by what was going on" {
+  foul = Challenge { tick: 100, by: defender(:centre), foul: :contact, is_fair: false }
+  plan = Script { beats: [], challenges: [foul, Challenge { ..foul, tick: 200, is_fair: true }] }
+  attack = Play {
+    drill: Drill { level: :club, number: 1 },
+    plan,
+    frames: [],
+    incidents: [contact([])],
+  }
+
+  expect about_stray(attack, 95) == "Too early: the foul hadn't happened yet"
+  expect about_stray(attack, 160) == "A second whistle for the same foul"
+  expect about_stray(attack, 161) == "No foul in the last three seconds"
+  expect about_stray(attack, 210) == "A fair challenge by Green C"
+}

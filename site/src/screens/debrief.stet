@@ -1,0 +1,56 @@
+// The screen after a play.
+import icons { Icon }
+import ../rules/planner
+import ../rules/play { Play }
+import ../rules/review { Lesson, Review }
+import ../rules/route { Route }
+import ../session
+import ./calls_table { CallsTable }
+
+table meaning(lesson: Lesson) -> Str {
+  :good     => "Seen, and whistled within a second"
+  :position => "Blocked, or out of your view"
+  :reaction => "In plain view, but late or missed"
+  :guess    => "Whistled without seeing a foul"
+}
+
+pub view Debrief(attack: Play, run: Route, whistles: [Size]) {
+  live marked = Review(attack.incidents, run, whistles)
+  live better = planner.suggest(attack, run)
+
+  <div class="debrief stack">
+    <header class="row">
+      // The focus comes here and not to a button, which a last-second whistle would press.
+      <hgroup tabindex="-1" autofocus on.keydown.space.prevent={}>
+        <small class="muted">
+          "Debrief · {attack.drill.level.title} play {attack.drill.number}"
+        </small>
+        <h2>"You could see {@marked.seen()} of {attack.incidents.size} incidents"</h2>
+        <p>
+          if @better is some(better) {
+            "The suggested route sees {planner.count_seen(attack.incidents, better)}, at your own running speed."
+          } else {
+            "No route would have seen more."
+          }
+        </p>
+      </hgroup>
+      <button on.click={session.start(attack.drill)}>
+        <Icon name={icons.rotate_ccw}/>"Try it again"
+      </button>
+      <button class="primary" on.click={session.set_up(attack.drill.next())}>
+        "Next play"<Icon name={icons.arrow_right}/>
+      </button>
+    </header>
+    <dl class="tally">
+      for lesson in Lesson.all {
+        <div class="lesson-{lesson.name}">
+          <dt>{lesson.title}</dt>
+          <dd class="total">{@marked.count(lesson)}</dd>
+          <dd class="muted">{meaning(lesson)}</dd>
+        </div>
+      }
+    </dl>
+    <h3>"Every incident and whistle"</h3>
+    <CallsTable attack={attack} marked={@marked}/>
+  </div>
+}

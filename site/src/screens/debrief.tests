@@ -1,0 +1,39 @@
+import test_tabs { css }
+import ../helpers { debrief_of_play_12, finish_play }
+
+with test_tabs
+
+test "the debrief tells poor position from slow reactions and guesses" {
+  set_time_limit(120s)
+  tab = debrief_of_play_12([1s, 10.4s, 11.4s, 17s, 22s])
+  expect tab.is_visible("You could see 2 of 4 incidents")
+  expect tab.is_visible("The suggested route sees 4, at your own running speed.")
+  expect tab.texts(css(".tally dt")) == ["Good calls", "Poor position", "Slow reactions", "Guesses"]
+  expect tab.texts(css(".tally .total")) == ["1", "1", "1", "3"]
+  expect tab.texts(css(".calls tbody tr")) == [
+    "No foul in the last three seconds 1.00 s – – Wrong guess",
+    "1. Contact by Green GK on Gold GS 4.50 s Facing away – Out of view",
+    "2. Obstruction by Green WD on Gold WA 9.90 s Clear 0.50 s Good call",
+    "A second whistle for the same foul 11.40 s – – Wrong guess",
+    "3. Contact by Green GD on Gold GA 15.55 s Clear 1.45 s Late whistle",
+    "4. Contact by Green C on Gold C 21.55 s Blocked 0.45 s Lucky guess",
+  ]
+}
+
+test "a second try is marked by itself" {
+  set_time_limit(120s)
+  tab = debrief_of_play_12([10.4s, 16s])
+  expect tab.texts(css(".tally .total")) == ["2", "2", "0", "0"]
+  tab.click("Try it again")
+  finish_play(tab, [])
+  expect tab.texts(css(".tally .total")) == ["0", "2", "2", "0"]
+}
+
+test "a whistle after the end changes nothing, and Next play moves on by one" {
+  set_time_limit(120s)
+  tab = debrief_of_play_12([])
+  tab.press("space")
+  expect tab.texts(css(".tally .total")) == ["0", "2", "2", "0"]
+  tab.click("Next play")
+  expect tab.value("Play number") == "13" and tab.is_focused("Start the play")
+}
