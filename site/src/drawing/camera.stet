@@ -20,6 +20,17 @@ pub fn Camera.new(umpire: Viewpoint) -> Camera {
   Camera { place: umpire.place, forward: Vector.facing(umpire.heading), focus: natural_focus }
 }
 
+// From the same place, but pointed at the target, and magnified so that a player there fills the
+// picture.
+pub fn Camera.close_up(umpire: Viewpoint, target: Vector) -> Camera {
+  line = target - umpire.place
+  Camera {
+    place: umpire.place,
+    forward: line.resized(1.0),
+    focus: max(line.length(), natural_focus),
+  }
+}
+
 pub fn Camera.depth(self, place: Vector) -> F64 { (place - @place).along(@forward) }
 
 // How many of the picture's units a centimetre of height takes up there.

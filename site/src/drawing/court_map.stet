@@ -18,7 +18,7 @@ pub fn place_under(event: PointerEvent) -> Vector {
   top_left + Vector { x: across * size.x, y: down * size.y }
 }
 
-// With `shows_hidden`, the players who were hidden are drawn faintly. The children go under the
+// With `shows_hidden`, the players who were hidden are drawn faintly. The children go over the
 // players.
 pub view CourtMap(shown: Scene, shows_hidden: Bool = false, children: view(), ...svg) {
   <svg
@@ -34,7 +34,6 @@ pub view CourtMap(shown: Scene, shows_hidden: Bool = false, children: view(), ..
       <path d={shown.figures.map(figure => shadow_of(figure.place, shown.umpire.place)).join("")}/>
     </g>
     <path class="track" d={track_between(0, court.last_spot)}/>
-    children()
     for figure in shown.figures { <Counter figure={figure}/> }
     <circle
       class="ball"
@@ -46,6 +45,7 @@ pub view CourtMap(shown: Scene, shows_hidden: Bool = false, children: view(), ..
     if shown.flash is some(flash) and not shows_hidden {
       <Burst at={flash.place} radius={flash.radius * 1.6}/>
     }
+    children()
     <Umpire at={shown.umpire}/>
   </svg>
 }

@@ -12,7 +12,8 @@ const post = Vector.at(court.goal_post)
 
 type Thing = player(index: Size) | ball | goal
 
-pub view EyeView(shown: Scene, lens: Camera, ...svg) {
+// `ringed` is a place to draw a ring round, at chest height, even if it's hidden.
+pub view EyeView(shown: Scene, lens: Camera, ringed: Vector? = none, ...svg) {
   <svg
     class="eye-view"
     viewBox="0 0 {picture_width} {picture_height}"
@@ -30,6 +31,10 @@ pub view EyeView(shown: Scene, lens: Camera, ...svg) {
     }
     if shown.flash is some(flash) and lens.takes_in(flash.place, flash.radius) {
       <Burst at={lens.project(flash.place, 235.0)} radius={flash.radius * lens.scale(flash.place)}/>
+    }
+    if ringed is some(place) {
+      middle = lens.project(place, 135.0)
+      <circle class="ring" cx={middle.x} cy={middle.y} r={26.0 * lens.scale(place)}/>
     }
   </svg>
 }

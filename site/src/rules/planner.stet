@@ -12,7 +12,7 @@ const turning_ticks = 180 / widest_turn
 // likes a wide gap to look through, being close, and little running.
 const worth_of_seeing = 1_000_000
 const worth_of_spare_spot = 60
-const enough_spare_spots = 5
+const enough_spare_spots = 16
 const centimetres_to_lose_a_point = 4
 const cost_of_a_step = 3
 
@@ -105,4 +105,20 @@ pub fn clear_spots(incident: Incident) -> List<Bool> {
     heading = heading_to(place_of(spot), incident.place)
     incident.sight_from(Stance { spot, heading }) == :clear
   })
+}
+
+// The first and last spot of each unbroken stretch of the track that the incident shows from.
+pub fn clear_stretches(incident: Incident) -> List<(Spot, Spot)> {
+  is_clear = clear_spots(incident)
+  var stretches = List<(Spot, Spot)>()
+  for spot in 0..=last_spot {
+    if not is_clear[spot] { continue }
+    if spot > 0 and is_clear[spot - 1] {
+      stretches[stretches.size - 1].1 = spot
+    } else {
+      stretches.push((spot, spot))
+    }
+  }
+
+  stretches
 }

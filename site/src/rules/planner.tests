@@ -61,3 +61,14 @@ test "a spot is used if it can just be reached, and not if it's one step too far
 test "one incident is given up to see two" {
   expect best_spots([opposite(10, 40), opposite(70, 80), opposite(75, 120)], 40)[1..] == [70, 75]
 }
+
+test "a player's shadow splits the track in two" {
+  // She's halfway to the track, so her shadow there reaches 50 cm to each side of spot 40.
+  screened = Incident {
+    ..opposite(40, 0),
+    place: Point { x: 2150, y: 625 },
+    bodies: [Point { x: 2150, y: 1125 }],
+  }
+
+  expect clear_stretches(screened) == [(0, 37), (43, 130)]
+}

@@ -6,6 +6,7 @@ import ../rules/review { Lesson, Review }
 import ../rules/route { Route }
 import ../session
 import ./calls_table { CallsTable }
+import ./study { Study }
 
 table meaning(lesson: Lesson) -> Str {
   :good     => "Seen, and whistled within a second"
@@ -50,6 +51,7 @@ pub view Debrief(attack: Play, run: Route, whistles: [Size]) {
         </div>
       }
     </dl>
+    <Study attack={attack} run={run} better={@better} marked={@marked}/>
     <h3>"Every incident and whistle"</h3>
     <CallsTable attack={attack} marked={@marked}/>
   </div>
