@@ -28,10 +28,15 @@ figcaption {
 }
 .suggested figcaption { color: var(--suggested); }
 
+.scrubber { display: flex; align-items: center; gap: 0.75rem; }
+.scrubber input { flex: 1; }
+.clock { min-width: 3.6rem; font-variant-numeric: tabular-nums; text-align: end; }
+
 .legend { display: flex; flex-wrap: wrap; gap: 0.2rem 1.1rem; margin: 0; padding: 0; list-style: none; font-size: 0.8rem; }
 .legend li { display: flex; align-items: center; gap: 0.4rem; margin: 0; }
 .legend li::before { content: ""; width: 1.2rem; height: 3px; background: var(--seen); }
 .legend .unseen::before { background: var(--unseen); }
+.legend .own::before { background: #fff; }
 .legend .suggested::before { background: var(--suggested); }
 .legend .stretch::before { height: 0.8rem; opacity: 0.5; }
 

@@ -1,35 +1,65 @@
 // The part of the debrief that goes through the incidents one at a time.
+import icons { Icon }
 import extra/zoomable { Zoomable }
 import widgets/tabs
 import ../drawing/camera { Camera }
 import ../drawing/court_map { CourtMap, Umpire }
 import ../drawing/eye_view { EyeView }
+import ../drawing/route_chart { RouteChart }
 import ../drawing/scene { Scene }
 import ../drawing/sightlines { ClearStretches, Pin, Sightline, SuggestedTrack }
+import ../frames { ticks_between }
 import ../rules/advice
 import ../rules/play { Incident, Play }
 import ../rules/review { Review }
-import ../rules/route { Route }
+import ../rules/route { Route, ticks_per_second }
 import ../rules/vector { Vector }
 
+const build_up_ticks = F64(3 * ticks_per_second)
+
 pub view Study(attack: Play, run: Route, better: Route?, marked: Review) {
-  // It opens at the first incident that there's something to learn from.
-  var chosen: Size = marked.findings.find_where(finding => finding.verdict() != :called) else 0
+  // The time is in ticks. It starts at the first incident that there's something to learn from.
+  var time = time_of(attack, marked.findings.find_where(it => it.verdict() != :called) else 0)
+  var replay_until: F64? = none
+
+  live indexes = List.filled_by(attack.incidents.size, index => Size(index))
+  live nearest = @indexes.min_by(index => (time_of(attack, index) - @time).abs()) else 0
+
+  // A build-up belongs to the incident that it ends at, even while the one before is nearer.
+  live chosen = @indexes.first_where(index => @replay_until == time_of(attack, index)) else @nearest
   live incident = attack.incidents[@chosen]
   live verdict = marked.findings[@chosen].verdict()
-  live time = F64(@incident.tick)
+
+  fn show(from: F64, until: F64? = none) {
+    @time = from
+    @replay_until = until
+  }
+
+  task replay {
+    run while @replay_until is not none
+
+    var last_frame = await Window.next_frame()
+    loop {
+      now = await Window.next_frame()
+      end = @replay_until else return
+      @time = min(@time + ticks_between(last_frame, now), end)
+      if @time == end { @replay_until = none }
+      last_frame = now
+    }
+  }
 
   <div class="study">
     <div class="stack">
       <Overhead attack={attack} run={run} better={better} chosen={@chosen} time={@time}/>
+      <RouteChart attack={attack} run={run} better={better} time={@time}/>
     </div>
     <div class="stack">
       <tabs.Tabs
         id="incidents"
         aria-label="Incidents"
-        items={List.filled_by(attack.incidents.size, index => Size(index))}
+        items={@indexes}
         selected={@chosen}
-        on.select={@chosen = value}
+        on.select={show(time_of(attack, value))}
       >
         view label(index) {
           <span class="sr-only">"Incident "</span>
@@ -58,9 +88,32 @@ pub view Study(attack: Play, run: Route, better: Route?, marked: Review) {
           time={@time}
         />
       }
+      <label class="scrubber">
+        <input
+          type="range"
+          aria-label="Replay time"
+          aria-valuetext={advice.seconds(@time.to_int_clamped())}
+          min="0"
+          max={attack.last_tick()}
+          value={@time.floor()}
+          on.input={show(value)}
+        />
+        <span class="clock">{advice.seconds(@time.to_int_clamped())}</span>
+      </label>
+      <div class="row">
+        <button
+          on.click={show(max(F64(@incident.tick) - build_up_ticks, 0.0), F64(@incident.tick))}
+        >
+          <Icon name={icons.play}/>"Replay the build-up"
+        </button>
+        <button on.click={show(0.0, F64(attack.last_tick()))}>"Replay it all"</button>
+        if @replay_until is not none { <button on.click={show(@time)}>"Stop"</button> }
+      </div>
     </div>
   </div>
 }
+
+fn time_of(attack: Play, incident: Int) -> F64 { F64(attack.incidents[incident].tick) }
 
 view Overhead(attack: Play, run: Route, better: Route?, chosen: Size, time: F64) {
   live incident = attack.incidents[chosen]
@@ -91,8 +144,9 @@ view Overhead(attack: Play, run: Route, better: Route?, chosen: Size, time: F64)
   <ul class="legend">
     <li class="seen">"Seen"</li>
     <li class="unseen">"Not seen"</li>
+    <li class="own">"You"</li>
     if better is not none { <li class="suggested">"Suggested route"</li> }
-    <li class="stretch">"Where incident {chosen + 1} shows from"</li>
+    <li class="stretch">"Places with a clear view"</li>
   </ul>
 }
 

@@ -1,5 +1,5 @@
-import test_tabs { css, role }
-import ../helpers { debrief_of_play_12, numbers_in }
+import test_tabs { css, role, wait }
+import ../helpers { debrief_of_play_12, finish_play, numbers_in, start_play }
 
 with test_tabs
 
@@ -30,4 +30,73 @@ test "each incident has its sightline, and an account of what went wrong" {
   expect numbers_in(tab, ".sightline.suggested.clear .reached", "d")
     == [suggested[0], suggested[1], 2494.0, 487.0]
   expect tab.count(css("figure.suggested .burst")) == 1 and tab.count(css("figure .burst")) == 1
+}
+
+test "a replay stops at its incident, or wherever it's interrupted" {
+  set_time_limit(120s)
+  tab = debrief_of_play_12([])
+  tab.click("Incident 2")
+  tab.click("Replay the build-up")
+  expect tab.texts(css(".clock")) == ["6.90 s"] and tab.has_text(role(:tabpanel), "Obstruction")
+  wait(4s)
+  expect tab.texts(css(".clock")) == ["9.90 s"] and not tab.is_visible("Stop")
+
+  tab.click("Replay it all")
+  expect tab.texts(css(".clock")) == ["0.00 s"] and tab.is_visible("Stop")
+  wait(500ms)
+  tab.click("Incident 4")
+  wait(1s)
+  expect tab.texts(css(".clock")) == ["21.55 s"]
+
+  tab.click("Replay it all")
+  tab.type("Replay time", "305")
+  wait(1s)
+  expect tab.texts(css(".clock")) == ["15.25 s"] and tab.has_text(role(:tabpanel), "by Green GD")
+  expect numbers_in(tab, ".chart .now", "d")[0] == 330.0
+}
+
+test "the chart draws the trainee's own run, and a suggestion that's no faster" {
+  set_time_limit(120s)
+  tab = start_play()
+  tab.key_down("d")
+  tab.key_down("left")
+  finish_play(tab, [])
+
+  // A line has an x and a y for each tick. A spot is one unit high, and spot 0 is at 152.
+  (own, suggested) = (numbers_in(tab, ".route.own", "d"), numbers_in(tab, ".route.suggested", "d"))
+  expect own[..2] == [70.0, 143.0] and suggested[..2] == [70.0, 143.0]
+
+  // The key went down during the first tick, so 61 ticks make 60 steps.
+  expect own[2 * 61..2 * 62] == [122.0, 83.0] and own[2 * 610..] == [590.0, 22.0]
+  expect suggested != own
+  for tick in 1..=610 {
+    expect (suggested[2 * tick + 1] - suggested[2 * tick - 1]).abs() <= 1.0
+  }
+
+  // At the first incident, 139 ticks in, the trainee had already reached the post.
+  tab.click("Incident 1")
+  expect numbers_in(tab, ".sightline:not(.faint):not(.suggested) .reached", "d")[..2]
+    == [3150.0, 825.0]
+}
+
+test "a trainee who takes the advice sees everything, and is offered no route" {
+  set_time_limit(120s)
+  tab = start_play()
+  finish_play(tab, [])
+  tab.click("Incident 3")
+  expect tab.has_text(role(:tabpanel), "The nearest clear view was 4.2 m to your right.")
+  expect tab.count(css(".route.suggested")) == 1
+
+  tab.click("Try it again")
+  for (pause, x) in [(14s, 1950.0), (5s, 1530.0)] {
+    wait(pause)
+    tab.point_at(css(".map"), x, 1625.0)
+    tab.pointer_down()
+    tab.pointer_up()
+  }
+
+  wait(12s)
+  expect tab.is_visible("You could see 4 of 4 incidents")
+    and tab.is_visible("No route would have seen more.")
+  expect tab.count(css(".suggested")) == 0
 }
