@@ -4,12 +4,21 @@ import ./keys
 import ./screens/courtside { Courtside }
 import ./screens/debrief { Debrief }
 import ./session
+import ./sound
 
 view Page() {
   <div class="page dark" on.keydown={keys.press(event)} on.keyup={keys.release(event)}>
     <header class="row">
       <h1><Icon name={icons.scan_eye}/>"Sightline"</h1>
       <span class="muted wide-only">"Netball umpire positioning"</span>
+      <button
+        class="ghost icon end"
+        aria-label="Sound"
+        aria-pressed={sound.is_on.value}
+        on.click={sound.toggle()}
+      >
+        <Icon name={if sound.is_on.value { icons.volume_2 } else { icons.volume_x }}/>
+      </button>
     </header>
     <main>
       if session.phase == :finished {

@@ -141,3 +141,23 @@ test "a play can't start without a number from 1 to 999" {
   tab.click("Start the play")
   expect tab.texts(role(:timer)) == ["37 s left"]
 }
+
+test "a foul in plain view flashes, and then the crowd appeals" {
+  tab = start_play()
+  wait(6.8s)
+  expect tab.count(css(".burst")) == 0
+  wait(300ms)
+  expect tab.count(css(".eye-view .burst")) == 1 and tab.count(css(".map .burst")) == 1
+  wait(600ms)
+  expect tab.count(css(".burst")) == 0 and tab.is_visible("Call it nuh, ump!")
+}
+
+test "the sound stays off after a reload, and a whistle still shows" {
+  tab = open_page()
+  tab.click("Sound")
+  tab.reload()
+  expect tab.attribute("Sound", "aria-pressed") == "false"
+  tab.click("Start the play")
+  tab.press("space")
+  expect tab.count(css(".blast")) == 1
+}

@@ -5,6 +5,7 @@ import ./rules/controls { Controls, Move }
 import ./rules/court { Point }
 import ./rules/drill { Drill }
 import ./rules/play { Play }
+import ./sound
 
 pub type Phase = ready | running | paused | finished
 
@@ -37,7 +38,7 @@ pub fn resume() {
 }
 
 pub fn whistle() {
-  if @phase == :running { _ = @trainee.whistle() }
+  if @phase == :running and @trainee.whistle() { sound.blow() }
 }
 
 pub fn hold(move: Move) {

@@ -11,10 +11,20 @@ const right = 590.0
 const top = 22.0
 const bottom = 152.0
 
-const landmarks: List<(Spot, Text)> = [(9, "Halfway"), (34, "Goal third"), (corner_spot, "Corner"), (last_spot, "Post")]
+const landmarks: List<(Spot, Text)> = [
+  (9, "Halfway"),
+  (34, "Goal third"),
+  (corner_spot, "Corner"),
+  (last_spot, "Post"),
+]
 
 pub view RouteChart(attack: Play, run: Route, better: Route?, time: F64) {
-  <svg class="chart" viewBox="0 0 600 172" role="img" aria-label="How far along the lines each route was, through the play">
+  <svg
+    class="chart"
+    viewBox="0 0 600 172"
+    role="img"
+    aria-label="How far along the lines each route was, through the play"
+  >
     <Plot attack={attack} run={run} better={better}/>
     <path class="now" d="M {x_of(attack, time)} {top} V {bottom}"/>
   </svg>
@@ -27,13 +37,18 @@ view Plot(attack: Play, run: Route, better: Route?) {
     <text x={left - 6.0} y={y_of(spot) + 4.0} text-anchor="end">{name}</text>
   }
   for second in 0..=attack.last_tick() / ticks_per_second by 10 {
-    <text x={x_of(attack, F64(second * ticks_per_second))} y={bottom + 16.0} text-anchor="middle">"{second} s"</text>
+    <text x={x_of(attack, F64(second * ticks_per_second))} y={bottom + 16.0} text-anchor="middle">
+      "{second} s"
+    </text>
   }
   for index, incident in attack.incidents key index {
     x = x_of(attack, F64(incident.tick))
     <text class="numeral" x={x} y={top - 7.0} text-anchor="middle">"{index + 1}"</text>
     <path class="bar" d="M {x} {top} V {bottom}"/>
-    <path class="bar open" d={clear_stretches(incident).map(((from, to)) => "M {x} {y_of(from)} V {y_of(to)} ").join("")}/>
+    <path
+      class="bar open"
+      d={clear_stretches(incident).map(((from, to)) => "M {x} {y_of(from)} V {y_of(to)} ").join("")}
+    />
   }
   if better is some(route) { <path class="route suggested" d={line_of(attack, route)}/> }
   <path class="route own" d={line_of(attack, run)}/>
@@ -43,5 +58,8 @@ fn x_of(attack: Play, time: F64) -> F64 { left + (right - left) * time / F64(att
 fn y_of(spot: Spot) -> F64 { bottom - (bottom - top) * F64(spot) / F64(last_spot) }
 
 fn line_of(attack: Play, run: Route) -> Text {
-  line_through(List.filled_by(run.stances.size, tick => Vector { x: x_of(attack, F64(tick)), y: y_of(run.stances[tick].spot) }))
+  line_through(List.filled_by(run.stances.size, tick => Vector {
+    x: x_of(attack, F64(tick)),
+    y: y_of(run.stances[tick].spot),
+  }))
 }

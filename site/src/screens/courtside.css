@@ -14,6 +14,32 @@
 .overhead { grid-area: overhead; }
 .courtside:not(.ready) .overhead { cursor: crosshair; touch-action: none; }
 
+.shout {
+  position: absolute;
+  inset: 4% 3% auto auto;
+  padding: 0.25em 0.8em;
+  border-radius: 1em 1em 0 1em;
+  background: #fff;
+  color: #07120f;
+  font-size: clamp(0.7rem, 1.4vw, 1.1rem);
+  font-weight: 700;
+}
+
+.blast {
+  position: absolute;
+  inset: 0;
+  display: grid;
+  place-content: end center;
+  max-width: none;
+  padding: 1%;
+  border: 4px solid var(--primary);
+  border-radius: inherit;
+  color: var(--primary);
+  font-size: clamp(1rem, 2.5vw, 2rem);
+  font-style: italic;
+  font-weight: 800;
+}
+
 .paused {
   position: absolute;
   inset: 0;

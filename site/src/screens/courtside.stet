@@ -3,6 +3,7 @@ import ../drawing/camera { Camera }
 import ../drawing/court_map { CourtMap, place_under }
 import ../drawing/eye_view { EyeView }
 import ../drawing/scene { Scene }
+import ../rules/crowd
 import ../session
 import ./pads { MovePad, WhistlePad }
 import ./setup { Briefing, Chooser }
@@ -14,6 +15,10 @@ pub view Courtside() {
   <div class="courtside" class.ready={@is_ready}>
     <div class="stage">
       <EyeView shown={@shown} lens={Camera(@shown.umpire)} aria-label="Your view of the play"/>
+      if crowd.shout_at(session.attack, session.trainee.tick()) is some(shout) {
+        <p class="shout">{shout}</p>
+      }
+      if session.trainee.is_whistling() { <p class="blast" aria-hidden="true">"Peep!"</p> }
       if session.phase == :paused { <Paused/> }
     </div>
     <div class="left">
