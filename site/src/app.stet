@@ -1,8 +1,10 @@
 // Sightline, in which a trainee netball umpire learns what their position let them see.
 import icons { Icon }
+import widgets/dialog
 import ./keys
 import ./screens/courtside { Courtside }
 import ./screens/debrief { Debrief }
+import ./screens/progress { Progress }
 import ./session
 import ./sound
 
@@ -29,7 +31,11 @@ view Page() {
         />
       } else {
         <Courtside/>
+        if session.phase == :ready and not session.book.value.entries.is_empty() {
+          <Progress book={session.book.value}/>
+        }
       }
     </main>
+    <dialog.ConfirmDialog/>
   </div>
 }

@@ -1,10 +1,13 @@
 // The state of the page: which play is chosen, and how the trainee's go at it stands.
+import storage
 import ./frames { ticks_between }
 import ./rules/attempt { Attempt }
 import ./rules/controls { Controls, Move }
 import ./rules/court { Point }
 import ./rules/drill { Drill }
+import ./rules/logbook { Logbook }
 import ./rules/play { Play }
+import ./rules/review { Review }
 import ./sound
 
 pub type Phase = ready | running | paused | finished
@@ -15,6 +18,7 @@ pub var trainee = Attempt()
 pub var wishes = Controls()
 
 pub live attack = Play(@chosen)
+pub live book = storage.slot("logbook", Logbook {})
 
 pub fn set_up(next: Drill) {
   @chosen = next
@@ -65,8 +69,16 @@ task run_play {
     last_frame = now
   }
 
-  @phase = :finished
+  finish()
 }
+
+fn finish() {
+  @phase = :finished
+  (played, marked) = (@chosen, Review(@attack.incidents, @trainee.run, @trainee.whistles))
+  @book.change(it => it.add(played, marked))
+}
+
+pub fn clear_logbook() { @book.set(Logbook {}) }
 
 // In another window the trainee can't whistle, and a key that they let go is never reported.
 task pause_when_away {

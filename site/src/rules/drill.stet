@@ -1,4 +1,5 @@
 // A drill names one play. The same drill always unfolds in the same way, so a class can share it.
+import json { Json }
 
 // A beat is one pass, and `beat_ticks` is how long it takes from one catch to the next. `flash` is
 // the radius of the burst that marks an incident, in centimetres.
@@ -13,6 +14,9 @@ pub const last_play_number = 999
 pub type PlayNumber = Int where 1 <= it <= last_play_number
 
 pub data Drill { level: Level, number: PlayNumber }
+
+pub Level is Json
+pub Drill is Json
 
 pub fn Drill.next(self) -> Drill {
   Drill { level: @level, number: @number % last_play_number + 1 }

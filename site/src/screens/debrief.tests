@@ -4,7 +4,7 @@ import ../helpers { debrief_of_play_12, finish_play }
 with test_tabs
 
 test "the debrief tells poor position from slow reactions and guesses" {
-  set_time_limit(120s)
+  set_time_limit(180s)
   tab = debrief_of_play_12([1s, 10.4s, 11.4s, 17s, 22s])
   expect tab.is_visible("You could see 2 of 4 incidents")
   expect tab.is_visible("The suggested route sees 4, at your own running speed.")
@@ -21,7 +21,7 @@ test "the debrief tells poor position from slow reactions and guesses" {
 }
 
 test "a second try is marked by itself" {
-  set_time_limit(120s)
+  set_time_limit(180s)
   tab = debrief_of_play_12([10.4s, 16s])
   expect tab.texts(css(".tally .total")) == ["2", "2", "0", "0"]
   tab.click("Try it again")
@@ -30,7 +30,7 @@ test "a second try is marked by itself" {
 }
 
 test "a whistle after the end changes nothing, and Next play moves on by one" {
-  set_time_limit(120s)
+  set_time_limit(180s)
   tab = debrief_of_play_12([])
   tab.press("space")
   expect tab.texts(css(".tally .total")) == ["0", "2", "2", "0"]

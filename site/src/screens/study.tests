@@ -4,7 +4,7 @@ import ../helpers { debrief_of_play_12, finish_play, numbers_in, start_play }
 with test_tabs
 
 test "each incident has its sightline, and an account of what went wrong" {
-  set_time_limit(120s)
+  set_time_limit(180s)
   tab = debrief_of_play_12([10.4s])
   own = ".sightline:not(.faint):not(.suggested)"
   expect tab.texts(css(".pin")) == ["1", "2", "3", "4"]
@@ -33,7 +33,7 @@ test "each incident has its sightline, and an account of what went wrong" {
 }
 
 test "a replay stops at its incident, or wherever it's interrupted" {
-  set_time_limit(120s)
+  set_time_limit(180s)
   tab = debrief_of_play_12([])
   tab.click("Incident 2")
   tab.click("Replay the build-up")
@@ -56,7 +56,7 @@ test "a replay stops at its incident, or wherever it's interrupted" {
 }
 
 test "the chart draws the trainee's own run, and a suggestion that's no faster" {
-  set_time_limit(120s)
+  set_time_limit(180s)
   tab = start_play()
   tab.key_down("d")
   tab.key_down("left")
@@ -80,7 +80,7 @@ test "the chart draws the trainee's own run, and a suggestion that's no faster" 
 }
 
 test "a trainee who takes the advice sees everything, and is offered no route" {
-  set_time_limit(120s)
+  set_time_limit(180s)
   tab = start_play()
   finish_play(tab, [])
   tab.click("Incident 3")

@@ -1,0 +1,53 @@
+// A record of the trainee's latest plays.
+import json { Json }
+import ./drill { Drill }
+import ./review { Lesson, Review }
+
+const entries_kept = 50
+
+pub data Entry {
+  serial: u32,
+  drill: Drill,
+  incidents: u16,
+  seen: u16,
+  good: u16,
+  position: u16,
+  reaction: u16,
+  guess: u16,
+}
+
+// The oldest entry is first.
+pub data Logbook { entries: List<Entry> = [] }
+
+pub Entry is Json
+pub Logbook is Json
+
+pub fn Logbook.add(edit self, played: Drill, marked: Review) {
+  @entries.push(Entry {
+    serial: (@entries.last()?.serial else 0) + 1,
+    drill: played,
+    incidents: u16(marked.findings.size),
+    seen: u16(marked.seen()),
+    good: u16(marked.count(:good)),
+    position: u16(marked.count(:position)),
+    reaction: u16(marked.count(:reaction)),
+    guess: u16(marked.count(:guess)),
+  })
+
+  @entries.remove_range(0, max(@entries.size - entries_kept, 0))
+}
+
+// This is none if there were no faults. Position wins a tie, since the rest depend on it.
+pub fn Logbook.commonest_fault(self) -> Lesson? {
+  position = @entries.sum(entry => Int(entry.position))
+  reaction = @entries.sum(entry => Int(entry.reaction))
+  guess = @entries.sum(entry => Int(entry.guess))
+  if position + reaction + guess == 0 { return none }
+  if position >= max(reaction, guess) {
+    :position
+  } else if reaction >= guess {
+    :reaction
+  } else {
+    :guess
+  }
+}

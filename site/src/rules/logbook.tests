@@ -1,0 +1,23 @@
+import ./review { Finding }
+
+const played = Drill { level: :club, number: 7 }
+
+test "only the latest fifty plays are kept" {
+  var book = Logbook {}
+  for _ in 0..52 { book.add(played, Review { findings: [], strays: [] }) }
+
+  expect book.entries.size == 50 and book.entries[0].serial == 3 and book.entries[49].serial == 52
+  expect book.commonest_fault() is none
+}
+
+test "the commonest fault is counted over every play" {
+  var book = Logbook {}
+  book.add(played, Review {
+    findings: [Finding { sight: :out_of_view, reaction: none }],
+    strays: [5],
+  })
+
+  expect book.commonest_fault() == :position
+  book.add(played, Review { findings: [Finding { sight: :clear, reaction: none }], strays: [5] })
+  expect book.commonest_fault() == :guess
+}
