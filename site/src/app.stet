@@ -4,11 +4,19 @@ import widgets/dialog
 import ./keys
 import ./screens/courtside { Courtside }
 import ./screens/debrief { Debrief }
+import ./screens/help { Help }
 import ./screens/progress { Progress }
 import ./session
 import ./sound
 
 view Page() {
+  var shows_help = false
+
+  fn open_help() {
+    session.pause()
+    @shows_help = true
+  }
+
   <div class="page dark" on.keydown={keys.press(event)} on.keyup={keys.release(event)}>
     <header class="row">
       <h1><Icon name={icons.scan_eye}/>"Sightline"</h1>
@@ -21,6 +29,7 @@ view Page() {
       >
         <Icon name={if sound.is_on.value { icons.volume_2 } else { icons.volume_x }}/>
       </button>
+      <button class="ghost" on.click={open_help()}>"How it works"</button>
     </header>
     <main>
       if session.phase == :finished {
@@ -36,6 +45,7 @@ view Page() {
         }
       }
     </main>
+    if @shows_help { <Help on.close={@shows_help = false}/> }
     <dialog.ConfirmDialog/>
   </div>
 }

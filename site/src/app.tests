@@ -161,3 +161,16 @@ test "the sound stays off after a reload, and a whistle still shows" {
   tab.press("space")
   expect tab.count(css(".blast")) == 1
 }
+
+test "opening the help or leaving the tab pauses the play" {
+  tab = start_play()
+  tab.click("How it works")
+  wait(3s)
+  tab.click("Got it")
+  expect tab.texts(role(:timer)) == ["31 s left"]
+  tab.click("Resume")
+  expect not tab.is_visible("Paused")
+  tab.hide()
+  tab.show()
+  expect tab.is_visible("Paused")
+}

@@ -83,7 +83,7 @@ pub fn clear_logbook() { @book.set(Logbook {}) }
 // In another window the trainee can't whistle, and a key that they let go is never reported.
 task pause_when_away {
   loop {
-    await Window.wait_for(["blur"])
+    await Window.wait_for(["blur", "visibilitychange"])
     pause()
   }
 }

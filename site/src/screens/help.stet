@@ -1,0 +1,28 @@
+import widgets/dialog
+
+pub view Help(on.close) {
+  <dialog.Dialog aria-label="How it works" on.close={on.close()}>
+    <div class="stack">
+      <h2 tabindex="-1" autofocus>"How it works"</h2>
+      <h3>"Moving"</h3>
+      <p>
+        "You run the dotted track, a metre outside the lines, at 4 m a second. Your eyes follow the ball until "
+        "you turn for yourself. Some fouls are off the ball, so look around."
+      </p>
+      <h3>"What to whistle"</h3>
+      <ul>
+        <li><b>"Contact:"</b>" a push that reaches an opponent, who reels from it."</li>
+        <li><b>"Obstruction:"</b>" arms up over the ball from closer than 0.9 m."</li>
+        <li>"The same moves from further off are fair, whatever the crowd says."</li>
+      </ul>
+      <p>"Play runs on after your whistle. A whistle is on time for one second, and counts as late for two more."</p>
+      <h3>"What counts as seen"</h3>
+      <p>
+        "At the moment of a foul, the gap between the two players has to be within 45° of where you face, "
+        "with nobody in the way. If you're in line with the pair, the nearer one hides it. Keep level with "
+        "play, and look between them."
+      </p>
+      <button class="primary" on.click={on.close()}>"Got it"</button>
+    </div>
+  </dialog.Dialog>
+}
