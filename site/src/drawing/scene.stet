@@ -1,14 +1,14 @@
 // One instant of a play, as one umpire had it. The map and the umpire's view both draw a Scene.
 import ../rules/ball { Ball, ball_at, place_at }
 import ../rules/heading { turn_between }
-import ../rules/play { Play }
+import ../rules/play { Incident, Play }
 import ../rules/players { Player, everyone }
 import ../rules/route { Route }
 import ../rules/sight
 import ../rules/vector { Vector }
 import ./pose { Pose }
 
-const flash_ticks = 12.0
+const incident_ticks = 12
 
 pub data Viewpoint { place: Vector, heading: F64 }
 pub data Figure { key player: Player, place: Vector, pose: Pose, is_hidden: Bool }
@@ -27,9 +27,14 @@ pub fn Scene.new(attack: Play, run: Route, time: F64) -> Scene {
   tick = time.floor().to_int_clamped(0, attack.last_tick())
   (stance, bodies) = (run.at(tick), attack.frames[tick])
   in_play = ball_at(attack, time)
+  witnessed = incident_in_sight(attack, run, tick)
   figures = everyone.map(player => {
     own = bodies[player.index()]
-    is_hidden = sight.look(stance, own, bodies.filter(body => body != own)) != :clear
+
+    // The trainee is marked on a visible incident, so its players don't fade even if half covered.
+    is_witnessed = witnessed is some(incident) and incident.offender.pair == player.pair
+    is_hidden =
+      not is_witnessed and sight.look(stance, own, bodies.filter(body => body != own)) != :clear
     place = place_at(attack, player, time)
     Figure { player, place, pose: Pose(attack, player, in_play, time), is_hidden }
   })
@@ -39,7 +44,7 @@ pub fn Scene.new(attack: Play, run: Route, time: F64) -> Scene {
     figures,
     ball: in_play,
     is_ball_hidden: sight.look(stance, in_play.place.rounded(), []) != :clear,
-    flash: flash_at(attack, run, time),
+    flash: flash_for(witnessed, attack.drill.level.flash),
   }
 }
 
@@ -51,10 +56,13 @@ fn viewpoint(run: Route, tick: Size, share: F64) -> Viewpoint {
   }
 }
 
-// An incident flashes only if it was visible, by the same rule that the debrief uses.
-fn flash_at(attack: Play, run: Route, time: F64) -> Flash? {
-  incident = try attack.incidents.first_where(it => 0.0 <= time - F64(it.tick) < flash_ticks)
-  radius = attack.drill.level.flash
-  if radius == 0.0 or incident.sight_from(run.at(incident.tick)) != :clear { return none }
-  Flash { place: Vector.at(incident.place), radius }
+// An incident that has just happened, if it was visible by the same rule that the debrief uses.
+fn incident_in_sight(attack: Play, run: Route, tick: Size) -> Incident? {
+  incident = try attack.incidents.first_where(it => 0 <= tick - it.tick < incident_ticks)
+  if incident.sight_from(run.at(incident.tick)) == :clear { incident } else { none }
+}
+
+fn flash_for(witnessed: Incident?, radius: F64) -> Flash? {
+  incident = try witnessed
+  if radius == 0.0 { none } else { Flash { place: Vector.at(incident.place), radius } }
 }

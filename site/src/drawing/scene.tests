@@ -1,4 +1,6 @@
+import ../rules/court { Spot, place_of }
 import ../rules/drill { Drill, Level }
+import ../rules/heading { heading_to }
 import ../rules/planner
 import ../rules/route { Stance }
 
@@ -27,4 +29,14 @@ test "an incident flashes only for an umpire who saw it, and never at National l
   expect Scene(attack, facing_away, time).flash is none
   expect Scene(attack, well_placed, time - 0.5).flash is none
   expect (Scene(attack, well_placed, time).flash is none) == (level == :national)
+}
+
+test "neither player fades in an incident that counts as visible" (drill: Drill, spot: Spot) {
+  attack = Play(drill)
+  for incident in attack.incidents {
+    stance = Stance { spot, heading: heading_to(place_of(spot), incident.place) }
+    if incident.sight_from(stance) != :clear { continue }
+    shown = Scene(attack, Route(stance), F64(incident.tick))
+    expect shown.figures.all(it => it.player.pair != incident.offender.pair or not it.is_hidden)
+  }
 }

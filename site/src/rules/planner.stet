@@ -4,13 +4,15 @@ import ./court { Spot, distance, last_spot, place_of }
 import ./heading { heading_to }
 import ./play { Incident, Play }
 import ./route { Route, Stance, widest_turn }
+import ./sight
 
 // This is long enough to turn to any heading.
 const turning_ticks = 180 / widest_turn
 
 // Seeing one more incident outweighs everything else. Among routes that see as many, the planner
-// likes a wide gap to look through, being close, and little running.
+// likes to see both players through a wide gap, to be close, and to run little.
 const worth_of_seeing = 1_000_000
+const worth_of_open_player = 1500
 const worth_of_spare_spot = 60
 const enough_spare_spots = 16
 const centimetres_to_lose_a_point = 4
@@ -96,7 +98,18 @@ fn worth_of_spot(spot: Spot, incident: Incident, is_clear: [Bool]) -> Int {
   if not is_clear[spot] { return -remoteness }
   nearby =
     is_clear[max(spot - enough_spare_spots, 0)..min(spot + enough_spare_spots, last_spot) + 1]
-  worth_of_seeing + worth_of_spare_spot * nearby.count(it => it) - remoteness
+  worth_of_seeing
+    + worth_of_open_player * open_players(spot, incident)
+    + worth_of_spare_spot * nearby.count(it => it)
+    - remoteness
+}
+
+// How many of the incident's two players have nobody in front of them.
+fn open_players(spot: Spot, incident: Incident) -> Int {
+  [incident.offender, incident.offender.opponent()].count(player => {
+    own = incident.bodies[player.index()]
+    sight.nearest_blocker(place_of(spot), own, incident.bodies.filter(body => body != own)) is none
+  })
 }
 
 // For each spot, whether an umpire who stood there and faced the incident would have seen it.

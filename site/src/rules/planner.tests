@@ -1,7 +1,6 @@
 import ./court { Point }
 import ./drill { Drill }
-import ./players { defender }
-import ./sight
+import ./players { defender, everyone }
 
 // A slow model that tries every legal step at every tick.
 fn most_that_can_be_seen(attack: Play, start: Spot) -> Int {
@@ -43,7 +42,7 @@ test "a route is suggested only if it sees more" {
 // An incident near the sideline, in a gap so tight that it only shows from the spot opposite.
 fn opposite(spot: Spot, tick: Size) -> Incident {
   x = place_of(spot).x
-  bodies: List<Point> = [Point { x: x - 25, y: 1400 }, Point { x: x + 25, y: 1400 }]
+  bodies = everyone.map(it => Point { x: if it.team == :gold { x - 25 } else { x + 25 }, y: 1400 })
   Incident {
     tick,
     foul: :contact,

@@ -15,7 +15,9 @@ pub view Help(on.close) {
         <li><b>"Obstruction:"</b>" arms up over the ball from closer than 0.9 m."</li>
         <li>"The same moves from further off are fair, whatever the crowd says."</li>
       </ul>
-      <p>"Play runs on after your whistle. A whistle is on time for one second, and counts as late for two more."</p>
+      <p>
+        "Play runs on after your whistle. A whistle is on time for one second, and counts as late for two more."
+      </p>
       <h3>"What counts as seen"</h3>
       <p>
         "At the moment of a foul, the gap between the two players has to be within 45° of where you face, "
