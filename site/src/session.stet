@@ -12,13 +12,14 @@ import ./sound
 
 pub type Phase = ready | running | paused | finished
 
+pub live book = storage.slot("logbook", Logbook {})
+
 pub var phase = Phase.ready
-pub var chosen = Drill { level: :schools, number: 1 }
+pub var chosen = @book.value.next_drill()
 pub var trainee = Attempt()
 pub var wishes = Controls()
 
 pub live attack = Play(@chosen)
-pub live book = storage.slot("logbook", Logbook {})
 
 pub fn set_up(next: Drill) {
   @chosen = next

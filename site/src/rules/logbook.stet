@@ -37,6 +37,11 @@ pub fn Logbook.add(edit self, played: Drill, marked: Review) {
   @entries.remove_range(0, max(@entries.size - entries_kept, 0))
 }
 
+// The trainee carries on from where they left off.
+pub fn Logbook.next_drill(self) -> Drill {
+  if @entries.last() is some(entry) { entry.drill.next() } else { Drill { level: :schools, number: 1 } }
+}
+
 // This is none if there were no faults. Position wins a tie, since the rest depend on it.
 pub fn Logbook.commonest_fault(self) -> Lesson? {
   position = @entries.sum(entry => Int(entry.position))

@@ -9,6 +9,7 @@ test "the logbook keeps a finished play but not an abandoned one, until it's cle
   tab.click("Try it again")
   wait(1s)
   tab.reload()
+  expect tab.value("Play number") == "13"
   expect tab.texts(css(".progress tbody tr")) == ["1 Schools 12 2 of 4 1 2 1 3"]
   expect tab.is_visible("In 1 play you could see 2 of 4 incidents. Your commonest fault: guesses.")
 
