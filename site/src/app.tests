@@ -174,3 +174,18 @@ test "opening the help or leaving the tab pauses the play" {
   tab.show()
   expect tab.is_visible("Paused")
 }
+
+test "a play fits a laptop or a phone without scrolling" {
+  set_time_limit(120s)
+  tab = start_play()
+  for (width, height) in [(1366, 660), (390, 760), (800, 380)] {
+    tab.resize(width, height)
+    whole = tab.bounding_box(css(".courtside"))
+    expect whole.y + whole.height <= F64(height) and not tab.overflows_horizontally(css("html"))
+  }
+}
+
+test "clicking and typing at random breaks nothing" {
+  set_time_limit(180s)
+  open_page().run_random_steps(30)
+}

@@ -4,8 +4,8 @@
 
 .sightline { fill: none; stroke: currentColor; stroke-width: 13; stroke-linecap: round; }
 .sightline.suggested { stroke-width: 9; }
-.faint { opacity: 0.8; stroke-width: 6; }
-.lost { stroke-dasharray: 2 26; }
+.faint { opacity: 0.85; stroke-width: 7; }
+.lost { stroke-dasharray: 4 20; }
 
 .pin rect { fill: #07120f; stroke: currentColor; stroke-width: 6; }
 .pin text { fill: currentColor; font-size: 52px; font-weight: 700; text-anchor: middle; }

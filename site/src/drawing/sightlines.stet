@@ -30,7 +30,8 @@ pub view Sightline(
   >
     <path class="reached" d={line_through([eye, end])}/>
     <path class="lost" d={line_through([end, target])}/>
-    if sight is :blocked(index) {
+    <circle class="stop" cx={eye.x} cy={eye.y} r="12"/>
+    if sight is :blocked(index) and not is_faint {
       <circle class="blocker" cx={incident.bodies[index].x} cy={incident.bodies[index].y} r="42"/>
     }
   </g>

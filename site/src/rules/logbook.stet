@@ -39,7 +39,11 @@ pub fn Logbook.add(edit self, played: Drill, marked: Review) {
 
 // The trainee carries on from where they left off.
 pub fn Logbook.next_drill(self) -> Drill {
-  if @entries.last() is some(entry) { entry.drill.next() } else { Drill { level: :schools, number: 1 } }
+  if @entries.last() is some(entry) {
+    entry.drill.next()
+  } else {
+    Drill { level: :schools, number: 1 }
+  }
 }
 
 // This is none if there were no faults. Position wins a tie, since the rest depend on it.

@@ -37,6 +37,7 @@
   color: var(--primary);
   font-size: clamp(1rem, 2.5vw, 2rem);
   font-style: italic;
+  text-shadow: 0 0 3px #000, 0 2px 6px #000;
   font-weight: 800;
 }
 

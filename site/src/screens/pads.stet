@@ -48,7 +48,6 @@ pub view WhistlePad() {
   <div class="pad">
     // A second finger makes no click, so the press itself has to blow the whistle.
     <button
-      id="whistle"
       class="primary both whistle"
       aria-label="Whistle"
       autofocus={session.phase == :running}

@@ -18,13 +18,13 @@ h3 { margin-bottom: 0.2rem; font-size: 1.1rem; }
 figure { position: relative; margin: 0; overflow: hidden; border-radius: var(--radius); }
 figcaption {
   position: absolute;
-  inset: 0.4rem auto auto 0.4rem;
+  inset: auto auto 0.3rem 0.3rem;
   margin: 0;
   padding: 0.1rem 0.6rem;
   border-radius: 1rem;
   background: #07120fd9;
   color: #fff;
-  font-size: 0.8rem;
+  font-size: clamp(0.65rem, 1.6vw, 0.8rem);
 }
 .suggested figcaption { color: var(--suggested); }
 
