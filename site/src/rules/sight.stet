@@ -96,16 +96,27 @@ pub proof fn nobody_sees_through_a_body(
   claim is_in_the_way(eye, target, body)
 
   along = (target.x - eye.x) * (body.x - eye.x) + (target.y - eye.y) * (body.y - eye.y)
-  across = (target.x - eye.x) * (body.y - eye.y) - (target.y - eye.y) * (body.x - eye.x)
   (line, reach) = (distance_squared(eye, target), distance_squared(eye, body))
-  prove comes_inside(line, reach, along, part, whole)
-  prove distance_squared(target, body) == reach - 2 * along + line
-  prove across * across == reach * line - along * along
   if along <= 0 {
     nearest_at_the_eye(line, reach, along, part, whole)
   } else if along >= line {
     nearest_at_the_target(line, reach, along, part, whole)
   } else {
     nearest_in_between(line, reach, along, part, whole)
+  }
+}
+
+// Nobody is told that they were blocked by a player whom the line never touches.
+pub proof fn a_blocker_is_on_the_line(eye: Point, target: Point, body: Point) {
+  require is_in_the_way(eye, target, body)
+
+  spec along = (target.x - eye.x) * (body.x - eye.x) + (target.y - eye.y) * (body.y - eye.y)
+  spec whole = distance_squared(eye, target)
+  claim is_inside(eye, target, body, 0, 1)
+    or is_inside(eye, target, body, 1, 1)
+    or (0 < along < whole and is_inside(eye, target, body, along, whole))
+
+  if 0 < along < whole {
+    foot_is_inside(target.x - eye.x, target.y - eye.y, body.x - eye.x, body.y - eye.y)
   }
 }
