@@ -22,13 +22,12 @@ pub view Study(attack: Play, run: Route, better: Route?, marked: Review) {
   var time = time_of(attack, marked.findings.find_where(it => it.verdict() != :called) else 0)
   var replay_until: F64? = none
 
-  live indexes = List.filled_by(attack.incidents.size, index => Size(index))
+  live indexes = indexes_of(attack)
   live nearest = @indexes.min_by(index => (time_of(attack, index) - @time).abs()) else 0
 
   // A build-up belongs to the incident that it ends at, even while the one before is nearer.
   live chosen = @indexes.first_where(index => @replay_until == time_of(attack, index)) else @nearest
   live incident = attack.incidents[@chosen]
-  live verdict = marked.findings[@chosen].verdict()
 
   fn show(from: F64, until: F64? = none) {
     @time = from
@@ -54,29 +53,13 @@ pub view Study(attack: Play, run: Route, better: Route?, marked: Review) {
       <RouteChart attack={attack} run={run} better={better} time={@time}/>
     </div>
     <div class="stack">
-      <tabs.Tabs
-        id="incidents"
-        aria-label="Incidents"
-        items={@indexes}
-        selected={@chosen}
-        on.select={show(time_of(attack, value))}
-      >
-        view label(index) {
-          <span class="sr-only">"Incident "</span>
-          <span class="counter lesson-{marked.findings[index].verdict().lesson.name}">
-            "{index + 1}"
-          </span>
-        }
-      </tabs.Tabs>
-      <tabs.Panel id="incidents" class="account">
-        <h3>
-          <span class="verdict lesson-{@verdict.lesson.name}">"{@verdict.title}. "</span>
-          {advice.what_happened(@incident)}
-        </h3>
-        <p>
-          "{advice.about_sight(@incident, run.at(@incident.tick))} {advice.about_whistle(marked.findings[@chosen])}"
-        </p>
-      </tabs.Panel>
+      <Account
+        attack={attack}
+        run={run}
+        marked={marked}
+        chosen={@chosen}
+        on.choose={show(time_of(attack, value))}
+      />
       <Outlook caption="Your view" attack={attack} run={run} incident={@incident} time={@time}/>
       if better is some(route) {
         <Outlook
@@ -114,6 +97,39 @@ pub view Study(attack: Play, run: Route, better: Route?, marked: Review) {
 }
 
 fn time_of(attack: Play, incident: Int) -> F64 { F64(attack.incidents[incident].tick) }
+
+fn indexes_of(attack: Play) -> List<Size> {
+  List.filled_by(attack.incidents.size, index => Size(index))
+}
+
+view Account(attack: Play, run: Route, marked: Review, chosen: Size, on.choose: Size) {
+  live incident = attack.incidents[chosen]
+  live verdict = marked.findings[chosen].verdict()
+
+  <tabs.Tabs
+    id="incidents"
+    aria-label="Incidents"
+    items={indexes_of(attack)}
+    selected={chosen}
+    on.select={on.choose(value)}
+  >
+    view label(index) {
+      <span class="sr-only">"Incident "</span>
+      <span class="counter lesson-{marked.findings[index].verdict().lesson.name}">
+        "{index + 1}"
+      </span>
+    }
+  </tabs.Tabs>
+  <tabs.Panel id="incidents" class="account">
+    <h3>
+      <span class="verdict lesson-{@verdict.lesson.name}">"{@verdict.title}. "</span>
+      {advice.what_happened(@incident)}
+    </h3>
+    <p>
+      "{advice.about_sight(@incident, run.at(@incident.tick))} {advice.about_whistle(marked.findings[chosen])}"
+    </p>
+  </tabs.Panel>
+}
 
 view Overhead(attack: Play, run: Route, better: Route?, chosen: Size, time: F64) {
   live incident = attack.incidents[chosen]
