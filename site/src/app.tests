@@ -189,3 +189,13 @@ test "clicking and typing at random breaks nothing" {
   set_time_limit(180s)
   open_page().run_random_steps(30)
 }
+
+test "the umpire's view draws near players over far ones, and fades the hidden" {
+  tab = open_page()
+  expect tab.texts(css(".athlete text"))
+    == ["GK", "WD", "WA", "WA", "WD", "C", "GD", "GA", "C", "GD"]
+
+  // Gold C is behind her marker, and the other two are just past the edges of the view.
+  expect tab.texts(css(".athlete.hidden.gold text")) == ["GK", "C"]
+  expect tab.texts(css(".athlete.hidden.green text")) == ["GD"]
+}
