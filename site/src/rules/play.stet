@@ -1,6 +1,7 @@
 // A whole attack, worked out before the trainee sees any of it.
 import ./court { Point, distance }
 import ./drill { Drill }
+import ./heading { direction_of }
 import ./movement
 import ./players { Player }
 import ./route { Stance }
@@ -16,6 +17,9 @@ pub data Play { drill: Drill, plan: Script, frames: List<List<Point>>, incidents
 // written. That draft is dropped, so that a trainee is never marked on a foul that didn't look like
 // one.
 pub fn Play.new(drill: Drill) -> Play {
+  claim result.drill == drill
+  claim every incident in result.incidents { is_true_to(incident, result.frames) }
+
   var draft = 0
   loop {
     plan = script.write(drill, draft)
@@ -28,6 +32,16 @@ pub fn Play.new(drill: Drill) -> Play {
 
     draft += 1
   }
+}
+
+// An incident has every player where she stood at its moment, and is midway between its two.
+spec fn is_true_to(incident: Incident, frames: [List<Point>]) -> Bool {
+  frame = frames.get(incident.tick) else return false
+  offender = frame.get(incident.offender.index()) else return false
+  fouled = frame.get(incident.offender.opponent().index()) else return false
+  incident.bodies == frame
+    and (offender.x + fouled.x - 2 * incident.place.x).abs() <= 1
+    and (offender.y + fouled.y - 2 * incident.place.y).abs() <= 1
 }
 
 // The two players are the right distance apart, in this umpire's half, with nobody between them.
@@ -49,4 +63,21 @@ pub fn Play.last_tick(self) -> Size { @frames.size - 1 }
 
 // This is the one test of whether an incident was visible, for the trainee and the suggestion
 // alike.
-pub fn Incident.sight_from(self, stance: Stance) -> Sight { sight.look(stance, @place, @bodies) }
+pub fn Incident.sight_from(self, stance: Stance) -> Sight {
+  claim (result == :clear) == @is_visible_from(stance)
+  claim (result == :out_of_view) == not sight.is_ahead(stance, @place)
+  claim if result is :blocked(by) {
+    by < @bodies.size and sight.hides(@bodies[by], stance.place(), @place)
+  }
+
+  // Nobody is marked on what happened behind her back.
+  spec eye = court.place_of(stance.spot)
+  spec facing = direction_of(stance.heading)
+  claim if facing.x * (@place.x - eye.x) + facing.y * (@place.y - eye.y) < 0 { result != :clear }
+
+  sight.look(stance, @place, @bodies)
+}
+
+pub spec fn Incident.is_visible_from(self, stance: Stance) -> Bool {
+  sight.is_visible(stance, @place, @bodies)
+}

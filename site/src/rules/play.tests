@@ -1,4 +1,4 @@
-import ./players { attacker, everyone }
+import ./players { attacker, defender, everyone }
 import ./whistles { answer_limit }
 
 test "players stay onside, keep apart and never jump from place to place" (
@@ -38,5 +38,17 @@ test "a foul is closer than 0.9 m, and leaves time to whistle before the end" (d
     expect distance(frame[incident.offender.index()], incident.place) <= 45
     expect distance(frame[incident.offender.opponent().index()], incident.place) <= 45
     expect incident.tick + answer_limit <= play.last_tick()
+  }
+}
+
+test "from every spot and at every heading, an incident is in view to 45 degrees and no further" {
+  for spot in 0..=court.last_spot {
+    // It's straight across the court from the umpire, on a bearing of 270.
+    place = Point { ..court.place_of(spot), y: 100 }
+    incident = Incident { tick: 0, foul: :contact, offender: defender(:centre), place, bodies: [] }
+    for heading in 0..360 {
+      expect incident.sight_from(Stance { spot, heading })
+        == if 225 <= heading <= 315 { :clear } else { :out_of_view }
+    }
   }
 }

@@ -35,7 +35,11 @@ pub fn Route.last_tick(self) -> Size { @stances.size - 1 }
 pub fn Route.latest(self) -> Stance { @stances[@last_tick()] }
 
 // Once a route has ended, the umpire stays where it left them.
-pub fn Route.at(self, tick: Size) -> Stance { @stances[min(tick, @last_tick())] }
+pub fn Route.at(self, tick: Size) -> Stance {
+  claim result == (@stances.get(tick) else @stances[@stances.size - 1])
+
+  @stances[min(tick, @last_tick())]
+}
 
 // Adds one tick of running and turning toward `goal`.
 pub fn Route.step_toward(edit self, goal: Stance) {

@@ -11,13 +11,28 @@ pub const half_field_of_view = 45  // Degrees to each side.
 // `by` is the index of the nearest body that's in the way.
 pub type Sight = clear | out_of_view | blocked(by: Size)
 
+pub spec fn is_ahead(stance: Stance, target: Point) -> Bool {
+  is_in_view(stance.place(), direction_of(stance.heading), target)
+}
+
+pub spec fn hides(body: Point, eye: Point, target: Point) -> Bool {
+  is_in_the_way(eye, target, body)
+}
+
+pub spec fn is_unblocked(eye: Point, target: Point, bodies: [Point]) -> Bool {
+  every body in bodies { not hides(body, eye, target) }
+}
+
+// The brief's rule: within the field of view, and unblocked.
+pub spec fn is_visible(stance: Stance, target: Point, bodies: [Point]) -> Bool {
+  is_ahead(stance, target) and is_unblocked(stance.place(), target, bodies)
+}
+
 // Every body can block the view, even those of the two players in an incident. That's why an
 // umpire has to look through the gap between them.
 pub fn look(stance: Stance, target: Point, bodies: [Point]) -> Sight {
-  spec is_ahead = is_in_view(stance.place(), direction_of(stance.heading), target)
-  spec is_unblocked = every body in bodies { not is_in_the_way(stance.place(), target, body) }
-  claim (result == :clear) == (is_ahead and is_unblocked)
-  claim (result == :out_of_view) == not is_ahead
+  claim (result == :clear) == is_visible(stance, target, bodies)
+  claim (result == :out_of_view) == not is_ahead(stance, target)
   claim if result is :blocked(by) {
     by < bodies.size and is_in_the_way(stance.place(), target, bodies[by])
   }
