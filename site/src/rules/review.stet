@@ -2,7 +2,9 @@
 import ./play { Incident }
 import ./route { Route }
 import ./sight { Sight }
-import ./whistles { Answer, match_whistles, prompt_limit }
+import ./whistles { Answer, answer_limit, match_whistles, prompt_limit }
+
+part review_lemmas
 
 pub table Lesson | title: Str {
   good           | "Good calls"
@@ -48,9 +50,38 @@ pub fn Review.new(incidents: [Incident], run: Route, blown: [Size]) -> Review {
     result.findings[i].sight == incident.sight_from(run.at(incident.tick))
   }
 
+  // Nobody is praised or called slow over an incident that was out of view or blocked.
+  claim every i, incident in incidents {
+    (result.findings[i].verdict().lesson is :good | :reaction)
+      == incident.is_visible_from(run.at(incident.tick))
+  }
+
+  // Each whistle turns up exactly once, as one incident's answer or as a stray, and none is made
+  // up.
+  claim every tick: Size {
+    is_accounted_for(tick, tick, incidents, blown, result.findings, result.strays)
+  }
+
+  claim result.findings.count(it => it.reaction is not none) + result.strays.size == blown.size
+
+  claim every finding in result.findings { (finding.reaction else 0) <= answer_limit }
+
+  // Nobody is marked down both for missing an incident and for a whistle that answered it.
+  claim every i, incident in incidents {
+    if result.findings[i].reaction is none {
+      every stray in result.strays { not (0 <= stray - incident.tick <= answer_limit) }
+    }
+  }
+
+  // Nobody gets more good calls than they blew whistles.
+  claim result.count(:good) <= blown.size
+
   answers = match_whistles(blown, incidents.map(incident => incident.tick))
   var findings = List<Finding>()
   for index, incident in incidents {
+    invariant findings.size == index
+    invariant every i in 0..index { tells_of(findings[i], i, incidents, blown, answers) }
+
     answer = answers.first_where(it => it.incident == index)
     findings.push(Finding {
       sight: incident.sight_from(run.at(incident.tick)),
@@ -58,12 +89,41 @@ pub fn Review.new(incidents: [Incident], run: Route, blown: [Size]) -> Review {
     })
   }
 
-  Review { findings, strays: left_over(blown, answers) }
+  strays = left_over(blown, answers)
+  prove every tick: Size {
+    is_accounted_for(tick, tick, incidents, blown, findings, strays)
+  } by {
+    whistles_add_up(tick, tick, incidents, blown, answers, findings)
+  }
+
+  proof all_whistles_add_up(incidents, blown, answers, findings)
+  Review { findings, strays }
+}
+
+// From one tick to another there are as many whistles as there are answers and strays. An answer's
+// tick is worked out from the reaction time that the debrief shows.
+spec fn is_accounted_for(
+  from: Int,
+  to: Int,
+  incidents: [Incident],
+  blown: [Size],
+  findings: [Finding],
+  strays: [Size],
+) -> Bool {
+  require findings.size == incidents.size
+
+  answered = range_list(0, incidents.size)
+    .count(i => findings[i].reaction is some(ticks) and from <= incidents[i].tick + ticks <= to)
+  answered + strays.count(tick => from <= tick <= to) == blown.count(tick => from <= tick <= to)
 }
 
 fn left_over(blown: [Size], answers: [Answer]) -> List<Size> {
+  claim result == unanswering(blown, answers)
+
   var strays = List<Size>()
   for index, tick in blown {
+    invariant strays == unanswering(blown[..index], answers)
+
     if answers.all(answer => answer.whistle != index) { strays.push(tick) }
   }
 

@@ -43,3 +43,14 @@ test "every whistle is counted once, as an answer or as a stray" (ticks: Ticks, 
   marked = review_of(ticks.map(tick => open(tick)), blown.map(tick => Size(tick)))
   expect marked.findings.count(it => it.reaction is not none) + marked.strays.size == blown.size
 }
+
+test "one whistle earns one call, however close together the incidents are" {
+  marked = review_of([open(100), open(100), open(105)], [110])
+  expect marked.findings.map(it => it.verdict()) == [:missed, :missed, :called]
+  expect marked.strays == []
+}
+
+test "a review may have no incidents, or no whistles" {
+  expect review_of([], [5, 50]) == Review { findings: [], strays: [5, 50] }
+  expect Lesson.all.map(lesson => review_of([open(100)], []).count(lesson)) == [0, 0, 1, 0]
+}

@@ -22,6 +22,9 @@ pub fn match_whistles(whistles: [Size], incidents: [Size]) -> List<Answer> {
   // A whistle is never left over while an incident that it could have answered is left over too.
   claim every whistle in 0..whistles.size { is_settled(whistle, whistles, incidents, result) }
 
+  // A whistle passes over a later incident only if an earlier whistle has answered that one.
+  claim every answer in result { is_the_latest(answer, whistles, incidents, result) }
+
   var answers = List<Answer>()
   for whistle, blown in whistles {
     invariant are_one_to_one(answers) and every answer in answers { answer.whistle < whistle }
@@ -34,7 +37,7 @@ pub fn match_whistles(whistles: [Size], incidents: [Size]) -> List<Answer> {
   answers
 }
 
-spec fn are_one_to_one(answers: [Answer]) -> Bool {
+pub spec fn are_one_to_one(answers: [Answer]) -> Bool {
   every later in 0..answers.size {
     every earlier in 0..later {
       answers[earlier].whistle != answers[later].whistle
@@ -49,6 +52,20 @@ spec fn is_settled(whistle: Int, whistles: [Size], incidents: [Size], answers: [
   (any answer in answers { answer.whistle == whistle }) or every incident, happened in incidents {
     if 0 <= whistles[whistle] - happened <= answer_limit {
       any answer in answers { answer.incident == incident }
+    }
+  }
+}
+
+spec fn is_the_latest(
+  answer: Answer,
+  whistles: [Size],
+  incidents: [Size],
+  answers: [Answer],
+) -> Bool {
+  blown = whistles.get(answer.whistle) else return false
+  every later, happened in incidents {
+    if later > answer.incident and 0 <= blown - happened <= answer_limit {
+      any other in answers { other.incident == later and other.whistle < answer.whistle }
     }
   }
 }
