@@ -23,6 +23,20 @@ pub Entry is Json
 pub Logbook is Json
 
 pub fn Logbook.add(edit self, played: Drill, marked: Review) {
+  // The new entry has the debrief's own figures.
+  claim @entries.last() is some(entry)
+    and entry.drill == played
+    and entry.incidents == marked.findings.size
+    and entry.seen == marked.seen()
+    and entry.good == marked.count(:good)
+    and entry.position == marked.count(:position)
+    and entry.reaction == marked.count(:reaction)
+    and entry.guess == marked.count(:guess)
+
+  // The 49 before it stay as they were.
+  spec before = old @entries
+  claim @entries[..@entries.size - 1] == before[max(before.size - 49, 0)..]
+
   @entries.push(Entry {
     serial: (@entries.last()?.serial else 0) + 1,
     drill: played,

@@ -21,3 +21,12 @@ test "the commonest fault is counted over every play" {
   book.add(played, Review { findings: [Finding { sight: :clear, reaction: none }], strays: [5] })
   expect book.commonest_fault() == :guess
 }
+
+test "a tie for the commonest fault goes to position, and then to reactions" {
+  missed = Finding { sight: :clear, reaction: none }
+  var book = Logbook {}
+  book.add(played, Review { findings: [missed], strays: [5] })
+  expect book.commonest_fault() == :reaction
+  book.add(played, Review { findings: [Finding { ..missed, sight: :out_of_view }], strays: [] })
+  expect book.commonest_fault() == :position
+}

@@ -31,6 +31,8 @@ pub fn Finding.verdict(self) -> Verdict {
   claim (result.lesson == :guess) == (@sight != :clear and @reaction is not none)
   claim (result == :called)
     == (@sight == :clear and @reaction is some(ticks) and ticks <= prompt_limit)
+  claim (result == :missed) == (@sight == :clear and @reaction is none)
+  claim (result == :facing_away) == (@sight == :out_of_view and @reaction is none)
 
   match (@sight, @reaction) {
     (:clear, some(ticks)) => if ticks <= prompt_limit { :called } else { :late }
@@ -40,6 +42,8 @@ pub fn Finding.verdict(self) -> Verdict {
     (:out_of_view, none) => :facing_away
   }
 }
+
+spec fn Finding.is_prompt(self) -> Bool { @reaction is some(ticks) and ticks <= prompt_limit }
 
 // There's a finding for each incident. A stray is the tick of a whistle that answered none.
 pub data Review { findings: List<Finding>, strays: List<Size> }
@@ -132,8 +136,19 @@ fn left_over(blown: [Size], answers: [Answer]) -> List<Size> {
 
 // A stray whistle is a guess too, though not a lucky one.
 pub fn Review.count(self, lesson: Lesson) -> Int {
+  claim result == match lesson {
+    :good => @findings.count(it => it.sight == :clear and it.is_prompt())
+    :reaction => @findings.count(it => it.sight == :clear and not it.is_prompt())
+    :position => @findings.count(it => it.sight != :clear and it.reaction is none)
+    :guess => @findings.count(it => it.sight != :clear and it.reaction is not none) + @strays.size
+  }
+
   strays = if lesson == :guess { @strays.size } else { 0 }
   @findings.count(finding => finding.verdict().lesson == lesson) + strays
 }
 
-pub fn Review.seen(self) -> Size { @findings.count(finding => finding.sight == :clear) }
+pub fn Review.seen(self) -> Size {
+  claim result == @count(:good) + @count(:reaction)
+
+  @findings.count(finding => finding.sight == :clear)
+}

@@ -5,6 +5,9 @@ import ./route { ticks_per_second }
 pub const prompt_limit = ticks_per_second
 pub const answer_limit = 3 * ticks_per_second
 
+// The claims that name these limits would still hold if the limits were wrong.
+claim ticks_per_second == 20 and prompt_limit == 20 and answer_limit == 60
+
 // Both are indexes, into the whistles and into the incidents.
 pub data Answer { whistle: Size, incident: Size }
 

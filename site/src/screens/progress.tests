@@ -28,3 +28,24 @@ test "a logbook that can't be read doesn't stop the page" {
   tab.reload()
   expect tab.is_enabled("Start the play") and not tab.is_visible("Your logbook")
 }
+
+test "each of a saved play's figures is under its own heading, with the latest play first" {
+  set_time_limit(120s)
+  tab = open_page()
+  tab.store(
+    :local,
+    "logbook",
+    `{"entries": [`
+      + `{"serial": 8, "drill": {"level": "club", "number": 40}, "incidents": 5, "seen": 1, "good": 1, "position": 4, "reaction": 0, "guess": 2},`
+      + `{"serial": 9, "drill": {"level": "national", "number": 999}, "incidents": 6, "seen": 5, "good": 2, "position": 1, "reaction": 3, "guess": 0}]}`,
+  )
+  tab.reload()
+  expect tab.texts(css(".progress thead th"))
+    == ["Attempt", "Play", "Could see", "Good calls", "Poor position", "Slow reactions", "Guesses"]
+  expect tab.texts(css(".progress tbody tr"))
+    == ["9 National 999 5 of 6 2 1 3 0", "8 Club 40 1 of 5 1 4 0 2"]
+  expect tab.is_visible(
+    "In 2 plays you could see 6 of 11 incidents. Your commonest fault: poor position."
+  )
+  expect tab.value("Play number") == "1" and tab.attribute("National", "aria-pressed") == "true"
+}
