@@ -52,6 +52,20 @@ test "a double tap or a held key is one whistle" {
   expect tab.texts(role(:status)) == ["2 whistles"]
 }
 
+test "a press after 0.4 s is the same whistle, and one after 0.5 s is another" {
+  tab = open_page()
+  tab.click("Sound")
+  tab.click("Start the play")
+  wait(1s)
+  tab.press("space")
+  wait(400ms)
+  tab.press("space")
+  expect tab.texts(role(:status)) == ["1 whistle"]
+  wait(100ms)
+  tab.press("space")
+  expect tab.texts(role(:status)) == ["2 whistles"]
+}
+
 test "a long press of the button is one whistle, and Enter works on it too" {
   tab = start_play()
   tab.hover("Whistle")
