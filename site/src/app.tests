@@ -1,4 +1,4 @@
-import test_tabs { css, role, wait }
+import test_tabs { becomes_true, css, role, wait }
 import ./helpers { open_page, start_play, umpire_on_map }
 
 with test_tabs
@@ -164,6 +164,19 @@ test "a foul in plain view flashes, and then the crowd appeals" {
   expect tab.count(css(".eye-view .burst")) == 1 and tab.count(css(".map .burst")) == 1
   wait(600ms)
   expect tab.count(css(".burst")) == 0 and tab.is_visible("Call it nuh, ump!")
+}
+
+test "the play waits through a stall, so that a foul isn't skipped" {
+  tab = start_play()
+  wait(6s)
+  expect tab.texts(role(:timer)) == ["25 s left"]
+
+  // The first foul is at 6.95 s, and its flash would be over before the stall is.
+  tab.set_frame_rate(1)
+  wait(4s)
+  expect tab.texts(role(:timer)) == ["25 s left"] and tab.count(css(".burst")) == 0
+  tab.set_frame_rate(10)
+  expect becomes_true(2s, () => tab.count(css(".eye-view .burst")) == 1)
 }
 
 test "the sound stays off after a reload, and a whistle still shows" {
