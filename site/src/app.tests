@@ -226,3 +226,18 @@ test "the umpire's view draws near players over far ones, and fades the hidden" 
   expect tab.texts(css(".athlete.hidden.gold text")) == ["GK", "C"]
   expect tab.texts(css(".athlete.hidden.green text")) == ["GD"]
 }
+
+test "in the middle of a play, those who are hidden now are the ones that fade" {
+  tab = start_play()
+  wait(10.5s)
+
+  // From (1530, 1625), Gold GD at (1799, 1018) covers both Gold C at (1822, 896) and Gold WA at
+  // (1994, 651). Green GD is behind Gold GA, and Green WD behind Green C. Gold GK and Green GS are
+  // at the far end, outside the view.
+  expect tab.attribute(css(".map .gold", text: "GD"), "transform") == "translate(1799.0 1018.0)"
+  expect tab.texts(css(".map .hidden.gold text")) == ["WA", "C", "GK"]
+  expect tab.texts(css(".map .hidden.green text")) == ["GD", "WD", "GS"]
+  expect tab.texts(css(".athlete.hidden.gold text")) == ["WA", "C"]
+  expect tab.texts(css(".athlete.hidden.green text")) == ["WD", "GD"]
+  expect tab.count(css(".map.shows-hidden")) == 0
+}

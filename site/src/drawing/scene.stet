@@ -1,9 +1,10 @@
 // One instant of a play, as one umpire had it. The map and the umpire's view both draw a Scene.
 import ../rules/ball { Ball, ball_at, place_at }
+import ../rules/court { Point }
 import ../rules/heading { turn_between }
 import ../rules/play { Incident, Play }
 import ../rules/players { Player, everyone }
-import ../rules/route { Route }
+import ../rules/route { Route, Stance }
 import ../rules/sight
 import ../rules/vector { Vector }
 import ./pose { Pose }
@@ -24,17 +25,30 @@ pub data Scene {
 
 // `time` is in ticks, and may fall between two.
 pub fn Scene.new(attack: Play, run: Route, time: F64) -> Scene {
+  // A player fades exactly when she's out of sight at this tick, and isn't in a visible incident.
+  spec now = time.floor().to_int_clamped(0, attack.last_tick())
+  claim result.figures.map(figure => figure.player) == everyone
+  claim every figure in result.figures {
+    figure.is_hidden
+      == not (is_in_sight(figure.player, run.at(now), attack.frames[now])
+        or is_being_judged(figure.player, attack, run, now))
+  }
+
+  // A flash never gives away an incident that the umpire couldn't see.
+  claim if result.flash is not none {
+    any incident in attack.incidents {
+      is_recent(incident, now) and incident.is_visible_from(run.at(incident.tick))
+    }
+  }
+
   tick = time.floor().to_int_clamped(0, attack.last_tick())
   (stance, bodies) = (run.at(tick), attack.frames[tick])
   in_play = ball_at(attack, time)
   witnessed = incident_in_sight(attack, run, tick)
   figures = everyone.map(player => {
-    own = bodies[player.index()]
-
     // The trainee is marked on a visible incident, so its players don't fade even if half covered.
     is_witnessed = witnessed is some(incident) and incident.offender.pair == player.pair
-    is_hidden =
-      not is_witnessed and sight.look(stance, own, bodies.filter(body => body != own)) != :clear
+    is_hidden = not is_witnessed and not can_see(player, stance, bodies)
     place = place_at(attack, player, time)
     Figure { player, place, pose: Pose(attack, player, in_play, time), is_hidden }
   })
@@ -48,6 +62,29 @@ pub fn Scene.new(attack: Play, run: Route, time: F64) -> Scene {
   }
 }
 
+spec fn is_in_sight(player: Player, stance: Stance, bodies: [Point]) -> Bool {
+  own = bodies.get(player.index()) else return false
+  sight.is_ahead(stance, own)
+    and every body in bodies { body == own or not sight.hides(body, stance.place(), own) }
+}
+
+spec fn is_recent(incident: Incident, tick: Size) -> Bool {
+  incident.tick <= tick < incident.tick + 12
+}
+
+spec fn is_being_judged(player: Player, attack: Play, run: Route, tick: Size) -> Bool {
+  attack.incidents.first_where(it => is_recent(it, tick)) is some(incident)
+    and incident.offender.pair == player.pair
+    and incident.is_visible_from(run.at(incident.tick))
+}
+
+fn can_see(player: Player, stance: Stance, bodies: [Point]) -> Bool {
+  claim result == is_in_sight(player, stance, bodies)
+
+  own = bodies[player.index()]
+  sight.look(stance, own, bodies.filter(body => body != own)) == :clear
+}
+
 fn viewpoint(run: Route, tick: Size, share: F64) -> Viewpoint {
   (from, to) = (run.at(tick), run.at(tick + 1))
   Viewpoint {
@@ -58,6 +95,11 @@ fn viewpoint(run: Route, tick: Size, share: F64) -> Viewpoint {
 
 // An incident that has just happened, if it was visible by the same rule that the debrief uses.
 fn incident_in_sight(attack: Play, run: Route, tick: Size) -> Incident? {
+  claim every player: Player {
+    is_being_judged(player, attack, run, tick)
+      == (result is some(seen) and seen.offender.pair == player.pair)
+  }
+
   incident = try attack.incidents.first_where(it => 0 <= tick - it.tick < incident_ticks)
   if incident.sight_from(run.at(incident.tick)) == :clear { incident } else { none }
 }

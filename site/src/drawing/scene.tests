@@ -40,3 +40,66 @@ test "neither player fades in an incident that counts as visible" (drill: Drill,
     expect shown.figures.all(it => it.player.pair != incident.offender.pair or not it.is_hidden)
   }
 }
+
+// A slow model, which walks along the sightline a centimetre at a time.
+fn clearance(eye: Vector, target: Figure, figures: [Figure]) -> F64 {
+  steps = (target.place - eye).length().ceil().to_int_clamped(1, 5000)
+  var least = 5000.0
+  for step in 0..=steps {
+    point = eye.mixed(target.place, F64(step) / F64(steps))
+    for other in figures {
+      if other.player != target.player { least = min(least, (other.place - point).length()) }
+    }
+  }
+
+  least
+}
+
+test "all through a play, a player fades by where she and the umpire are drawn" {
+  attack = Play(Drill { level: each(Level.schools, Level.club, Level.national), number: 3 })
+  run = planner.suggest(attack, Route(Stance { spot: 9, heading: 90 }))
+    else panic("any route beats that one")
+  var (behind, covered, open) = (0, 0, 0)
+  for tick in 0..=attack.last_tick() by 7 {
+    shown = Scene(attack, run, F64(tick))
+    for figure in shown.figures {
+      // The players in a fresh incident have a test of their own, above.
+      if attack.incidents.any(
+        it => it.offender.pair == figure.player.pair and 0 <= tick - it.tick < 12
+      ) {
+        continue
+      }
+
+      line = (figure.place - shown.umpire.place).resized(1.0)
+      cosine = line.along(Vector.facing(shown.umpire.heading))
+      room = clearance(shown.umpire.place, figure, shown.figures)
+
+      // The model is too coarse to judge the very edge of the view, or of a body.
+      if cosine < 0.706 {
+        behind += 1
+        expect figure.is_hidden
+      } else if room < 24.9 {
+        covered += 1
+        expect figure.is_hidden
+      } else if cosine > 0.708 and room > 25.1 {
+        open += 1
+        expect not figure.is_hidden
+      }
+    }
+  }
+
+  expect behind > 20 and covered > 20 and open > 20
+}
+
+test "between ticks the umpire is drawn part of the way there, and turns the shorter way" {
+  var run = Route(Stance { spot: 90, heading: 356 })
+  run.step_toward(Stance { spot: 91, heading: 4 })
+  shown = Scene(Play(Drill { level: :club, number: 1 }), run, 0.25)
+  expect shown.umpire == Viewpoint { place: Vector { x: 3150.0, y: 1620.0 }, heading: 358.0 }
+}
+
+test "the ball fades only when it's outside the view" {
+  attack = Play(Drill { level: :club, number: 1 })
+  expect not Scene(attack, Route(Stance { spot: 9, heading: 270 }), 0.0).is_ball_hidden
+  expect Scene(attack, Route(Stance { spot: 9, heading: 90 }), 0.0).is_ball_hidden
+}
