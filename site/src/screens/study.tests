@@ -1,5 +1,5 @@
 import test_tabs { css, role, wait }
-import ../helpers { debrief_of_play_12, finish_play, numbers_in, start_play }
+import ../helpers { debrief_of_play_12, finish_play, numbers_in, open_page, start_play }
 
 with test_tabs
 
@@ -103,4 +103,33 @@ test "a trainee who takes the advice sees everything, and is offered no route" {
   expect tab.is_visible("You could see 4 of 4 incidents")
     and tab.is_visible("No route would have seen more.")
   expect tab.count(css(".suggested")) == 0
+}
+
+// A leg is on the track if it keeps to the sideline's part or to the goal line's.
+fn is_along_the_track(from: [F64], to: [F64]) -> Bool {
+  [from, to].all(end => end[1] == 1625.0 and 1350.0 <= end[0] <= 3150.0)
+    or [from, to].all(end => end[0] == 3150.0 and 825.0 <= end[1] <= 1625.0)
+}
+
+test "the map's suggested route goes round the corner of the court, and through each stop" {
+  set_time_limit(180s)
+  tab = open_page()
+  tab.type("Play number", "5")
+  tab.click("Start the play")
+  finish_play(tab, [])
+
+  points = numbers_in(tab, ".covered", "d").chunks(2).map(point => point.list())
+  expect points[0] == [1530.0, 1625.0] and points.any(point => point[1] < 1525.0)
+  for i in 1..points.size { expect is_along_the_track(points[i - 1], points[i]) }
+
+  for number in 1..=4 {
+    tab.click("Incident {number}")
+    stop = ".covered ~ .stop:nth-of-type({number})"
+    place = numbers_in(tab, stop, "cx") + numbers_in(tab, stop, "cy")
+    expect points.has(place) and numbers_in(tab, ".umpire.suggested", "transform")[..2] == place
+    expect numbers_in(tab, ".sightline.suggested.clear .reached", "d")[..2] == place
+  }
+
+  // Unlike the map during a play, this one shows where the hidden players were.
+  expect tab.count(css(".map.shows-hidden")) == 1
 }
