@@ -24,6 +24,19 @@ pub type Route { pub readonly stances: List<Stance> }
   claim every stance in @stances { not stance.place().is_on_court() }
   claim every tick in 1..@stances.size { is_within_one_tick(@stances[tick - 1], @stances[tick]) }
 
+// The same rules in plain centimetres and degrees, so that a slip in a limit or in a helper shows.
+pub proof fn keeps_to_the_limits(run: Route, tick: Size) {
+  require tick > 0
+
+  spec (before, after) = (run.at(tick - 1), run.at(tick))
+  spec (from, to) = (before.place(), after.place())
+
+  // Both ends of a step are a metre outside the same line, so the step can't cut the corner.
+  claim from.y == to.y == 1525 + 100 or from.x == to.x == 3050 + 100
+  claim (to.x - from.x).abs() + (to.y - from.y).abs() <= 20
+  claim not (9 < (after.heading - before.heading).abs() < 360 - 9)
+}
+
 pub fn Route.new(start: Stance) -> Route {
   claim result.stances == [start]
 
@@ -51,6 +64,8 @@ pub fn Route.step_toward(edit self, goal: Stance) {
 pub fn Stance.toward(self, goal: Stance) -> Stance {
   claim is_within_one_tick(self, result)
   claim (goal.spot - result.spot).abs() == max((goal.spot - @spot).abs() - 1, 0)
+  claim turn_between(result.heading, goal.heading).abs()
+    == max(turn_between(@heading, goal.heading).abs() - widest_turn, 0)
 
   turn = turn_between(@heading, goal.heading).clamp(-widest_turn, widest_turn)
   Stance { spot: @spot + (goal.spot - @spot).sign(), heading: (@heading + turn).floor_mod(360) }
