@@ -6,6 +6,8 @@ import ./play { Incident, Play }
 import ./route { Route, Stance, widest_turn }
 import ./sight
 
+part planner_lemmas
+
 // This is long enough to turn to any heading.
 const turning_ticks = 180 / widest_turn
 
@@ -19,7 +21,13 @@ const centimetres_to_lose_a_point = 4
 const cost_of_a_step = 3
 
 pub fn count_seen(incidents: [Incident], run: Route) -> Size {
+  claim result == visible_on(run, incidents)
+
   incidents.count(incident => incident.sight_from(run.at(incident.tick)) == :clear)
+}
+
+spec fn visible_on(run: Route, incidents: [Incident]) -> Int {
+  incidents.count(incident => incident.is_visible_from(run.at(incident.tick)))
 }
 
 // Returns none if the trainee saw as many as the best route does.
@@ -59,14 +67,33 @@ data Plan { spots: List<Spot>, end: Spot, worth: Int }
 
 // After each incident, this keeps the best plan that ends at each spot that can be reached in time.
 fn best_spots(incidents: [Incident], start: Spot) -> List<Spot> {
+  claim result.size == incidents.size and can_be_run(result, incidents, start)
+  claim if can_be_weighed(incidents) {
+    every rival: Route {
+      if rival.stances[0].spot == start {
+        visible_on(rival, incidents) <= shown_by(result, incidents)
+      }
+    }
+  }
+
   var plans: List<Plan> = [Plan { spots: [], end: start, worth: 0 }], tick = 0
-  for incident in incidents {
-    is_clear = clear_spots(incident)
-    var longer = List<Plan>()
-    for spot in 0..=last_spot {
-      before = best_way_to(spot, plans, incident.tick - tick) else continue
-      worth = before.worth_on_reaching(spot) + worth_of_spot(spot, incident, is_clear)
-      longer.push(Plan { spots: before.spots + [spot], end: spot, worth })
+  for done, incident in incidents {
+    invariant tick == tick_before(done, incidents)
+    invariant every plan in plans { is_sound(plan, done, incidents, start) }
+    invariant if can_be_weighed(incidents) {
+      every rival: Route {
+        if rival.stances[0].spot == start { keep_up_with(plans, rival, done, incidents) }
+      }
+    }
+
+    longer = extended(plans, incident, incident.tick - tick)
+    proof stay_sound(plans, longer, done, incidents, start)
+    prove every rival: Route {
+      if can_be_weighed(incidents) and rival.stances[0].spot == start {
+        keep_up_with(longer, rival, done + 1, incidents)
+      }
+    } by {
+      still_keep_up(plans, longer, rival, done, incidents)
     }
 
     (plans, tick) = (longer, incident.tick)
@@ -76,7 +103,32 @@ fn best_spots(incidents: [Incident], start: Spot) -> List<Spot> {
   best.spots
 }
 
+fn extended(plans: [Plan], incident: Incident, steps: Int) -> List<Plan> {
+  claim all_grow_from(result, plans, incident, steps)
+  claim every spot in 0..=last_spot { cover(result, spot, plans, incident, steps) }
+
+  is_clear = clear_spots(incident)
+  var longer = List<Plan>()
+  for spot in 0..last_spot + 1 {
+    invariant all_grow_from(longer, plans, incident, steps)
+    invariant every earlier in 0..spot { cover(longer, earlier, plans, incident, steps) }
+
+    before = best_way_to(spot, plans, steps) else continue
+    worth = before.worth_on_reaching(spot) + worth_of_spot(spot, incident, is_clear)
+    longer.push(Plan { spots: before.spots + [spot], end: spot, worth })
+  }
+
+  longer
+}
+
 fn best_way_to(spot: Spot, plans: [Plan], steps: Int) -> Plan? {
+  claim if result is some(way) { plans.has(way) and (way.end - spot).abs() <= steps }
+  claim every plan in plans {
+    if (plan.end - spot).abs() <= steps {
+      result is some(way) and way.worth >= plan.worth - cost_of_a_step * last_spot
+    }
+  }
+
   var best: Int? = none
   for index, plan in plans {
     if (plan.end - spot).abs() > steps { continue }
@@ -94,6 +146,8 @@ fn best_way_to(spot: Spot, plans: [Plan], steps: Int) -> Plan? {
 fn Plan.worth_on_reaching(self, spot: Spot) -> Int { @worth - cost_of_a_step * (@end - spot).abs() }
 
 fn worth_of_spot(spot: Spot, incident: Incident, is_clear: [Bool]) -> Int {
+  claim (result - worth_of_seeing * Int(is_clear[spot])).abs() <= most_for_comfort
+
   remoteness = distance(place_of(spot), incident.place) / centimetres_to_lose_a_point
   if not is_clear[spot] { return -remoteness }
   nearby =
@@ -114,6 +168,9 @@ fn open_players(spot: Spot, incident: Incident) -> Int {
 
 // For each spot, whether an umpire who stood there and faced the incident would have seen it.
 pub fn clear_spots(incident: Incident) -> List<Bool> {
+  claim result.size == last_spot + 1
+  claim every spot in 0..=last_spot { result[spot] == shows_from(spot, incident) }
+
   List.filled_by(last_spot + 1, spot => {
     heading = heading_to(place_of(spot), incident.place)
     incident.sight_from(Stance { spot, heading }) == :clear
