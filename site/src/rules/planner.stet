@@ -37,29 +37,62 @@ pub fn suggest(attack: Play, run: Route) -> Route? {
       and better.stances[0] == run.stances[0]
   }
 
+  // "No route would have seen more" is true when it's said, and a suggestion can't be bettered.
+  claim if can_be_planned(attack) { sees_the_most(result else run, attack.incidents) }
+
   best = best_route(attack, run.stances[0])
   if count_seen(attack.incidents, best) > count_seen(attack.incidents, run) { best } else { none }
+}
+
+// No route that starts from the same spot sees more, however it runs and turns.
+spec fn sees_the_most(run: Route, incidents: [Incident]) -> Bool {
+  every rival: Route {
+    if rival.stances[0].spot == run.stances[0].spot {
+      visible_on(rival, incidents) <= visible_on(run, incidents)
+    }
+  }
+}
+
+// What the planner takes for granted. A test checks it of every play that the page offers.
+spec fn can_be_planned(attack: Play) -> Bool {
+  can_be_weighed(attack.incidents)
+    and every incident in attack.incidents { incident.tick < attack.frames.size }
 }
 
 // Runs to the spot for each incident in turn, and watches the ball until it's time to look there.
 fn best_route(attack: Play, start: Stance) -> Route {
   claim result.stances[0] == start
+  claim if can_be_planned(attack) { sees_the_most(result, attack.incidents) }
 
   spots = best_spots(attack.incidents, start.spot)
   var run = Route(start)
-  for tick in 1..=attack.last_tick() {
-    var spot = run.latest().spot, watched = ball_at(attack, F64(tick)).place.rounded(), from = spot
-    if attack.incidents.find_where(incident => incident.tick >= tick) is some(next) {
-      spot = spots[next]
-      if attack.incidents[next].tick - tick < turning_ticks {
-        (watched, from) = (attack.incidents[next].place, spot)
-      }
-    }
+  for tick in 1..attack.last_tick() + 1 {
+    invariant run.stances.size == tick and run.stances[0] == start
+    invariant if can_be_planned(attack) { is_on_course(run, spots, attack.incidents) }
 
-    run.step_toward(Stance { spot, heading: heading_to(place_of(from), watched) })
+    goal = goal_at(tick, attack, spots, run.latest().spot)
+    spec before = run
+    run.step_toward(goal)
+    proof stays_on_course(before, run, goal, spots, attack.incidents, start.spot)
   }
 
+  proof sees_what_is_shown(run, spots, attack.incidents)
   run
+}
+
+fn goal_at(tick: Size, attack: Play, spots: [Spot], here: Spot) -> Stance {
+  proved require spots.size == attack.incidents.size
+  claim heads_for_the_next(result, tick, spots, attack.incidents)
+
+  var spot = here, watched = ball_at(attack, F64(tick)).place.rounded(), from = here
+  if attack.incidents.find_where(incident => incident.tick >= tick) is some(next) {
+    spot = spots[next]
+    if attack.incidents[next].tick - tick < turning_ticks {
+      (watched, from) = (attack.incidents[next].place, spot)
+    }
+  }
+
+  Stance { spot, heading: heading_to(place_of(from), watched) }
 }
 
 // A spot for each incident so far.

@@ -1,5 +1,6 @@
+import ./attempt
 import ./court { Point }
-import ./drill { Drill }
+import ./drill { Drill, Level, last_play_number }
 import ./players { defender, everyone }
 
 // A slow model that tries every legal step at every tick.
@@ -28,6 +29,14 @@ test "no legal route sees more than the planned one" (drill: Drill, start: Stanc
   attack = Play(drill)
   expect count_seen(attack.incidents, best_route(attack, start))
     == most_that_can_be_seen(attack, start.spot)
+}
+
+test "every play that the page offers can be planned, and its route sees all that can be seen" {
+  set_time_limit(300s)
+  attack = Play(Drill { level: each(Level.all), number: each(1..=last_play_number) })
+  claim can_be_planned(attack)
+  expect count_seen(attack.incidents, best_route(attack, attempt.start))
+    == most_that_can_be_seen(attack, attempt.start.spot)
 }
 
 test "a route is suggested only if it sees more" {

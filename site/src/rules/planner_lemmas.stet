@@ -146,3 +146,95 @@ proof fn still_keep_up(
       + Int(shows_from(rival.at(incident.tick).spot, incident))
   prove cover(longer, rival.at(incident.tick).spot, plans, incident, incident.tick - since)
 }
+
+// The rest shows that the route gets to each of those spots in time, and is facing the incident.
+
+spec fn is_next(index: Int, tick: Int, incidents: [Incident]) -> Bool {
+  require 0 <= index < incidents.size
+
+  incidents[index].tick >= tick and every earlier in 0..index { incidents[earlier].tick < tick }
+}
+
+spec fn heads_for_the_next(goal: Stance, tick: Int, spots: [Spot], incidents: [Incident]) -> Bool {
+  require spots.size == incidents.size
+
+  every i, incident in incidents {
+    if is_next(i, tick, incidents) {
+      goal.spot == spots[i]
+        and (incident.tick - tick >= turning_ticks or goal == facing(incident, spots[i]))
+    }
+  }
+}
+
+// The route has this stance at the tick when it's due, or still has time to take it up.
+spec fn can_make(run: Route, aim: Stance, due: Size) -> Bool {
+  (stance, left) = (run.at(due), max(due - run.last_tick(), 0))
+  (stance.spot - aim.spot).abs() <= left
+    and heading.turn_between(stance.heading, aim.heading).abs() <= widest_turn * left
+}
+
+spec fn is_on_course(run: Route, spots: [Spot], incidents: [Incident]) -> Bool {
+  require spots.size == incidents.size
+
+  every i, incident in incidents {
+    if tick_before(i, incidents) <= run.last_tick() {
+      can_make(run, facing(incident, spots[i]), incident.tick)
+    }
+  }
+}
+
+proof fn come_in_order(index: Int, incidents: [Incident]) {
+  require 0 <= index <= incidents.size and can_be_weighed(incidents)
+  claim every earlier in 0..index { incidents[earlier].tick <= tick_before(index, incidents) }
+
+  if index > 0 { come_in_order(index - 1, incidents) }
+}
+
+proof fn still_makes(before: Route, after: Route, goal: Stance, aim: Stance, due: Size) {
+  require after.stances == before.stances + [before.latest().toward(goal)]
+  require can_make(before, aim, due)
+  require due < after.last_tick()
+    or goal == aim
+    or (goal.spot == aim.spot and due - after.last_tick() >= turning_ticks)
+  claim can_make(after, aim, due)
+}
+
+proof fn stays_on_course(
+  before: Route,
+  after: Route,
+  goal: Stance,
+  spots: [Spot],
+  incidents: [Incident],
+  start: Spot,
+) {
+  require spots.size == incidents.size and can_be_run(spots, incidents, start)
+  require after.stances == before.stances + [before.latest().toward(goal)]
+  require heads_for_the_next(goal, after.last_tick(), spots, incidents)
+  claim if can_be_weighed(incidents) and is_on_course(before, spots, incidents) {
+    is_on_course(after, spots, incidents)
+  }
+
+  if not (can_be_weighed(incidents) and is_on_course(before, spots, incidents)) { return }
+  prove every i, incident in incidents {
+    if tick_before(i, incidents) <= before.last_tick() {
+      can_make(after, facing(incident, spots[i]), incident.tick)
+    }
+  } by {
+    come_in_order(i, incidents)
+    still_makes(before, after, goal, facing(incident, spots[i]), incident.tick)
+  }
+}
+
+proof fn sees_what_is_shown(run: Route, spots: [Spot], incidents: [Incident]) {
+  require spots.size == incidents.size
+
+  spec has_made_all = is_on_course(run, spots, incidents)
+    and every incident in incidents { incident.tick <= run.last_tick() }
+  claim if has_made_all { visible_on(run, incidents) == shown_by(spots, incidents) }
+
+  if not has_made_all { return }
+  prove every i, incident in incidents { run.at(incident.tick) == facing(incident, spots[i]) }
+  prove every done in 0..=incidents.size {
+    visible_on(run, incidents[..done]) == shown_by(spots[..done], incidents)
+  }
+}
