@@ -1,13 +1,12 @@
+import ./drill { Level, last_play_number }
 import ./players { attacker, defender, everyone }
 import ./whistles { answer_limit }
 
-test "players stay onside, keep apart and never jump from place to place" (
-  drill: Drill,
-  start: u16,
-) {
+test "players stay onside, keep apart and never jump from place to place" {
+  set_time_limit(300s)
+  drill = Drill { level: each(Level.all), number: each(1..=last_play_number) }
   play = Play(drill)
-  from = 1 + start % (play.frames.size - 40)
-  for tick in from..from + 40 {
+  for tick in 1..play.frames.size {
     for index, player in everyone {
       place = play.frames[tick][index]
       expect place.is_on_court() and player.pair.from_x < place.x < player.pair.to_x
@@ -18,7 +17,9 @@ test "players stay onside, keep apart and never jump from place to place" (
   }
 }
 
-test "the player with the ball never steps, and the shot is from inside the circle" (drill: Drill) {
+test "the player with the ball never steps, and the shot is from inside the circle" {
+  set_time_limit(300s)
+  drill = Drill { level: each(Level.all), number: each(1..=last_play_number) }
   play = Play(drill)
   for number, beat in play.plan.beats {
     (holder, caught) = (attacker(beat.holder).index(), number * drill.level.beat_ticks)
@@ -29,12 +30,16 @@ test "the player with the ball never steps, and the shot is from inside the circ
   }
 }
 
-test "a foul is closer than 0.9 m, and leaves time to whistle before the end" (drill: Drill) {
+test "a foul is closer than 0.9 m, and leaves time to whistle before the end" {
+  set_time_limit(300s)
+  drill = Drill { level: each(Level.all), number: each(1..=last_play_number) }
   play = Play(drill)
   expect play.incidents.size == drill.level.fouls
   for incident in play.incidents {
     frame = play.frames[incident.tick]
     expect incident.bodies == frame
+    expect incident.place.x >= 1525
+      and frame.count(body => distance(body, incident.place) <= 75) == 2
     expect distance(frame[incident.offender.index()], incident.place) <= 45
     expect distance(frame[incident.offender.opponent().index()], incident.place) <= 45
     expect incident.tick + answer_limit <= play.last_tick()
