@@ -26,6 +26,40 @@ test "D runs at four metres a second, round the corner and no further than the p
   expect umpire_on_map(tab).0 == 1350.0 and umpire_on_map(tab).1 == 1625.0
 }
 
+test "each key and its button move the umpire the way that they say, until they're let go" {
+  set_time_limit(180s)
+  (key, button, run, turn) = each(
+    ("a", "Run left", -80.0, 0.0),
+    ("d", "Run right", 80.0, 0.0),
+    ("left", "Turn left", 0.0, -20.0),
+    ("right", "Turn right", 0.0, 20.0),
+  )
+  by_key = each(true, false)
+  tab = start_play()
+  wait(500ms)
+  before = umpire_on_map(tab)
+  if by_key {
+    tab.key_down(key)
+    wait(200ms)
+    tab.key_up(key)
+  } else {
+    tab.hover(button)
+    tab.pointer_down()
+    wait(200ms)
+    tab.pointer_up()
+  }
+
+  wait(500ms)
+  after = umpire_on_map(tab)
+  expect after.0 - before.0 == run
+  if turn != 0.0 {
+    expect after.2 - before.2 == turn
+    if by_key { tab.press("up") } else { tab.click("Watch the ball") }
+    wait(500ms)
+    expect umpire_on_map(tab) == before
+  }
+}
+
 test "turning away fades every player, and watching the ball brings some back" {
   tab = start_play()
   tab.key_down("right")
@@ -103,6 +137,7 @@ test "a pause stops the clock and the whistle, and lets go of the keys" {
 test "a play that's left starts afresh" {
   tab = start_play()
   tab.key_down("d")
+  tab.key_down("left")
   tab.press("space")
   wait(2s)
   tab.click("Pause")
@@ -111,6 +146,7 @@ test "a play that's left starts afresh" {
   expect tab.texts(role(:timer)) == ["31 s left"] and tab.texts(role(:status)) == ["0 whistles"]
   wait(1s)
   expect umpire_on_map(tab).0 == 1530.0
+  expect tab.attribute("Watch the ball", "aria-pressed") == "true"
 }
 
 test "pressing the map runs to a place outside the lines, and looks at one inside" {
