@@ -1,5 +1,5 @@
 import test_tabs { becomes_true, css, role, wait }
-import ./helpers { open_page, start_play, umpire_on_map }
+import ./helpers { numbers_in, open_page, start_play, umpire_on_map }
 
 with test_tabs
 
@@ -67,6 +67,7 @@ test "turning away fades every player, and watching the ball brings some back" {
   tab.key_up("right")
   wait(1s)
   expect tab.count(css(".map .player.hidden")) == 14
+  expect tab.count(css(".map .ball.hidden")) == 1 and tab.count(css(".athlete")) == 0
   expect tab.attribute("Watch the ball", "aria-pressed") == "false"
   tab.press("up")
   wait(1s)
@@ -276,4 +277,24 @@ test "in the middle of a play, those who are hidden now are the ones that fade" 
   expect tab.texts(css(".athlete.hidden.gold text")) == ["WA", "C"]
   expect tab.texts(css(".athlete.hidden.green text")) == ["WD", "GD"]
   expect tab.count(css(".map.shows-hidden")) == 0
+}
+
+test "the map shades what's outside the view, and what's behind a player" {
+  tab = open_page()
+
+  // The view's edges leave (1530, 1625) at 45 degrees, and run for 60 m.
+  outside = numbers_in(tab, ".map .unseen path:first-child", "d")
+  expect outside[..2] == [5772.6, -2617.6] and outside[6..] == [-2712.6, -2617.6, 1530.0, 1625.0]
+  expect outside[3] > 1625.0 and outside[5] > 1625.0
+
+  // The fourth shadow is Gold C's. It starts as wide as she is, and spreads away from the umpire.
+  shadows = numbers_in(tab, ".map .unseen path:last-child", "d")
+  expect shadows.size == 14 * 8
+  expect shadows[24..32] == [1500.0, 762.1, 1321.5, -4371.4, 1669.0, -4373.4, 1550.0, 761.9]
+}
+
+test "the umpire's view draws a player where she stands, and wide enough to cover what she hides" {
+  // Gold GA is 575 cm ahead and 545 cm to the right, which is 792 cm away.
+  expect open_page().attribute(css(".athlete.gold", text: "GA"), "transform")
+    == "translate(973.9 282.8) scale(1.198 0.870)"
 }

@@ -19,3 +19,15 @@ test "in a contact a hand reaches the other player, and in a fair challenge none
     }
   }
 }
+
+test "a player reels from a foul and not from a fair challenge, and an obstruction is overhead" {
+  attack = Play(Drill { level: :national, number: each(1..=5) })
+  for challenge in attack.plan.challenges {
+    (time, opponent) = (F64(challenge.tick + 3), challenge.by.opponent())
+    away = (place_at(attack, opponent, time) - place_at(attack, challenge.by, time)).resized(1.0)
+    reel = Pose(attack, opponent, ball_at(attack, time), time).lean.along(away)
+    expect (reel > 10.0) == not challenge.is_fair
+    hands = Pose(attack, challenge.by, ball_at(attack, time), time).hands
+    expect hands.all(hand => (hand.height > 180.0) == (challenge.foul == :obstruction))
+  }
+}

@@ -10,3 +10,10 @@ test "the ball reaches each receiver, and ends on the ground under the ring" (dr
 
   expect ball_at(attack, F64(attack.last_tick())) == Ball { place: ring, height: ball_radius }
 }
+
+test "a player is where the play has her at a tick, and glides from there to the next" {
+  (attack, player) = (Play(Drill { level: :club, number: 1 }), attacker(:wing_attack))
+  (from, to) = (attack.frames[10][player.index()], attack.frames[11][player.index()])
+  expect from != to and place_at(attack, player, 10.0) == Vector.at(from)
+  expect place_at(attack, player, 10.25) == Vector.at(from) * 0.75 + Vector.at(to) * 0.25
+}
