@@ -42,9 +42,11 @@ pub fn finish_play(tab: BrowserTab, whistles: [Duration]) {
 // 2. At 9.90 s and (2070, 1332), in the open.
 // 3. At 15.55 s and (2902, 552), in the open.
 // 4. At 21.55 s and (2494, 487). Green WA is at (1922, 1159), 2 cm from the sightline.
-pub fn debrief_of_play_12(whistles: [Duration]) -> BrowserTab {
+pub fn debrief_of_play_12(whistles: [Duration]) -> BrowserTab { debrief_of_play(12, whistles) }
+
+pub fn debrief_of_play(number: Int, whistles: [Duration]) -> BrowserTab {
   tab = open_page()
-  tab.type("Play number", "12")
+  tab.type("Play number", "{number}")
   tab.click("Start the play")
   finish_play(tab, whistles)
   tab

@@ -2,6 +2,7 @@ import ./court { Point }
 import ./drill { Drill }
 import ./players { defender }
 import ./script { Challenge, Script }
+import ./sight { Sight }
 
 // This umpire stands at (2150, 1625), ten metres from the incident.
 const umpire = Stance { spot: 40, heading: 270 }
@@ -44,8 +45,24 @@ test "a stray whistle is explained by what was going on" {
     incidents: [contact([])],
   }
 
+  expect about_stray(attack, 79) == "No foul in the last three seconds"
+  expect about_stray(attack, 80) == "Too early: the foul hadn't happened yet"
   expect about_stray(attack, 95) == "Too early: the foul hadn't happened yet"
   expect about_stray(attack, 160) == "A second whistle for the same foul"
   expect about_stray(attack, 161) == "No foul in the last three seconds"
   expect about_stray(attack, 210) == "A fair challenge by Green C"
+}
+
+test about_whistle {
+  Finding { sight: :clear, reaction: 20 }   => "You whistled after 1.00 s."
+  Finding { sight: :clear, reaction: 21 }   => "You whistled after 1.05 s. Aim for a second or less."
+  Finding { sight: :clear, reaction: none } => "You didn't whistle in the three seconds after it."
+}
+
+test "a trainee who couldn't see an incident is never told to whistle for it" {
+  unseen = each(Sight.out_of_view, Sight.blocked(0))
+  expect about_whistle(Finding { sight: unseen, reaction: none })
+    == "You were right not to whistle for what you couldn't see."
+  expect about_whistle(Finding { sight: unseen, reaction: 30 })
+    == "You whistled after 1.50 s without having seen it, so that was a guess."
 }

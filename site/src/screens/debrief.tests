@@ -1,5 +1,5 @@
 import test_tabs { css }
-import ../helpers { debrief_of_play_12, finish_play }
+import ../helpers { debrief_of_play, debrief_of_play_12, finish_play }
 
 with test_tabs
 
@@ -36,4 +36,10 @@ test "a whistle after the end changes nothing, and Next play moves on by one" {
   expect tab.texts(css(".tally .total")) == ["0", "2", "2", "0"]
   tab.click("Next play")
   expect tab.value("Play number") == "13" and tab.is_focused("Start the play")
+}
+
+test "the debrief doesn't promise every incident in a play where no route sees them all" {
+  set_time_limit(180s)
+  expect debrief_of_play(741, []).texts(css(".debrief hgroup p"))
+    == ["The suggested route sees 3, at your own running speed."]
 }

@@ -1,5 +1,5 @@
 import test_tabs { css, role, wait }
-import ../helpers { debrief_of_play_12, finish_play, numbers_in, open_page, start_play }
+import ../helpers { debrief_of_play, debrief_of_play_12, finish_play, numbers_in, start_play }
 
 with test_tabs
 
@@ -38,7 +38,13 @@ test "a replay stops at its incident, or wherever it's interrupted" {
   tab.click("Incident 2")
   tab.click("Replay the build-up")
   expect tab.texts(css(".clock")) == ["6.90 s"] and tab.has_text(role(:tabpanel), "Obstruction")
-  wait(4s)
+
+  // A replay runs at the play's own speed, or the suggested umpire would seem to be faster.
+  wait(1s)
+  before = tab.value("Replay time").to_int() else panic("the slider has a whole tick")
+  wait(1s)
+  expect tab.value("Replay time") == "{before + 20}"
+  wait(2s)
   expect tab.texts(css(".clock")) == ["9.90 s"] and not tab.is_visible("Stop")
 
   tab.click("Replay it all")
@@ -113,11 +119,7 @@ fn is_along_the_track(from: [F64], to: [F64]) -> Bool {
 
 test "the map's suggested route goes round the corner of the court, and through each stop" {
   set_time_limit(180s)
-  tab = open_page()
-  tab.type("Play number", "5")
-  tab.click("Start the play")
-  finish_play(tab, [])
-
+  tab = debrief_of_play(5, [])
   points = numbers_in(tab, ".covered", "d").chunks(2).map(point => point.list())
   expect points[0] == [1530.0, 1625.0] and points.any(point => point[1] < 1525.0)
   for i in 1..points.size { expect is_along_the_track(points[i - 1], points[i]) }
