@@ -57,3 +57,14 @@ test "from every spot and at every heading, an incident is in view to 45 degrees
     }
   }
 }
+
+// These are recorded from the first version. If they change, so have the plays that a class knows
+// by number, and that logbooks name.
+test "a level and a number always give the same play" {
+  last_incidents = Level.all.map(level => {
+    incident = Play(Drill { level, number: 999 }).incidents[level.fouls - 1]
+    "{incident.tick}: {incident.place.x}, {incident.place.y}"
+  })
+
+  expect last_incidents == ["536: 2728, 669", "549: 2721, 1164", "611: 2545, 497"]
+}

@@ -49,3 +49,16 @@ test "each of a saved play's figures is under its own heading, with the latest p
   )
   expect tab.value("Play number") == "1" and tab.attribute("National", "aria-pressed") == "true"
 }
+
+test "two tabs that finish at the same moment both get their play into the logbook" {
+  set_time_limit(300s)
+  (first, second) = (open_page(), open_page())
+  second.type("Play number", "12")
+  first.click("Start the play")
+  second.click("Start the play")
+  wait(31s)
+  first.click("Next play")
+  expect first.texts(css(".progress tbody tr > :nth-child(1)")) == ["2", "1"]
+  expect first.texts(css(".progress tbody tr > :nth-child(2)")).sorted()
+    == ["Schools 1", "Schools 12"]
+}
