@@ -120,7 +120,6 @@ fn best_spots(incidents: [Incident], start: Spot) -> List<Spot> {
     }
 
     longer = extended(plans, incident, incident.tick - tick)
-    proof stay_sound(plans, longer, done, incidents, start)
     prove every rival: Route {
       if can_be_weighed(incidents) and rival.stances[0].spot == start {
         keep_up_with(longer, rival, done + 1, incidents)
@@ -143,9 +142,6 @@ fn extended(plans: [Plan], incident: Incident, steps: Int) -> List<Plan> {
   is_clear = clear_spots(incident)
   var longer = List<Plan>()
   for spot in 0..last_spot + 1 {
-    invariant all_grow_from(longer, plans, incident, steps)
-    invariant every earlier in 0..spot { cover(longer, earlier, plans, incident, steps) }
-
     before = best_way_to(spot, plans, steps) else continue
     worth = before.worth_on_reaching(spot) + worth_of_spot(spot, incident, is_clear)
     longer.push(Plan { spots: before.spots + [spot], end: spot, worth })

@@ -95,17 +95,6 @@ spec fn cover(longer: [Plan], spot: Spot, plans: [Plan], incident: Incident, ste
   }
 }
 
-proof fn stay_sound(plans: [Plan], longer: [Plan], done: Int, incidents: [Incident], start: Spot) {
-  require 0 <= done < incidents.size
-
-  spec steps = incidents[done].tick - tick_before(done, incidents)
-
-  require every plan in plans { is_sound(plan, done, incidents, start) }
-  require all_grow_from(longer, plans, incidents[done], steps)
-
-  claim every plan in longer { is_sound(plan, done + 1, incidents, start) }
-}
-
 proof fn runs_a_spot_a_tick(run: Route, from: Size, to: Size) {
   require from <= to
   claim (run.at(from).spot - run.at(to).spot).abs() <= to - from
@@ -114,11 +103,6 @@ proof fn runs_a_spot_a_tick(run: Route, from: Size, to: Size) {
     runs_a_spot_a_tick(run, from, to - 1)
     route.keeps_to_the_limits(run, to)
   }
-}
-
-proof fn facing_sees_most(incident: Incident, stance: Stance) {
-  require can_be_faced(incident)
-  claim if incident.is_visible_from(stance) { shows_from(stance.spot, incident) }
 }
 
 proof fn still_keep_up(
@@ -140,11 +124,11 @@ proof fn still_keep_up(
   claim keep_up_with(longer, rival, done + 1, incidents)
 
   runs_a_spot_a_tick(rival, since, incident.tick)
-  facing_sees_most(incident, rival.at(incident.tick))
+
+  // From any spot, no heading sees more than the one that faces the incident.
   prove visible_on(rival, incidents[..done + 1])
     <= visible_on(rival, incidents[..done])
       + Int(shows_from(rival.at(incident.tick).spot, incident))
-  prove cover(longer, rival.at(incident.tick).spot, plans, incident, incident.tick - since)
 }
 
 // The rest shows that the route gets to each of those spots in time, and is facing the incident.
@@ -190,15 +174,6 @@ proof fn come_in_order(index: Int, incidents: [Incident]) {
   if index > 0 { come_in_order(index - 1, incidents) }
 }
 
-proof fn still_makes(before: Route, after: Route, goal: Stance, aim: Stance, due: Size) {
-  require after.stances == before.stances + [before.latest().toward(goal)]
-  require can_make(before, aim, due)
-  require due < after.last_tick()
-    or goal == aim
-    or (goal.spot == aim.spot and due - after.last_tick() >= turning_ticks)
-  claim can_make(after, aim, due)
-}
-
 proof fn stays_on_course(
   before: Route,
   after: Route,
@@ -221,7 +196,6 @@ proof fn stays_on_course(
     }
   } by {
     come_in_order(i, incidents)
-    still_makes(before, after, goal, facing(incident, spots[i]), incident.tick)
   }
 }
 

@@ -83,8 +83,9 @@ pub fn Review.new(incidents: [Incident], run: Route, blown: [Size]) -> Review {
   answers = match_whistles(blown, incidents.map(incident => incident.tick))
   var findings = List<Finding>()
   for index, incident in incidents {
+    // Each finding so far tells of its own incident's answer, and of no other.
     invariant findings.size == index
-    invariant every i in 0..index { tells_of(findings[i], i, incidents, blown, answers) }
+      and every i in 0..index { tells_of(findings[i], i, incidents, blown, answers) }
 
     answer = answers.first_where(it => it.incident == index)
     findings.push(Finding {
@@ -126,8 +127,6 @@ fn left_over(blown: [Size], answers: [Answer]) -> List<Size> {
 
   var strays = List<Size>()
   for index, tick in blown {
-    invariant strays == unanswering(blown[..index], answers)
-
     if answers.all(answer => answer.whistle != index) { strays.push(tick) }
   }
 

@@ -150,6 +150,8 @@ proof fn all_whistles_add_up(
 
   end = Int.max_value()
   whistles_add_up(0, end, incidents, blown, answers, findings)
+
+  // That span takes in every answer, every whistle and every stray.
   prove every size in 0..=findings.size {
     range_list(0, size).count(i => is_answered_between(0, end, incidents, findings, i))
       == findings[..size].count(it => it.reaction is not none)

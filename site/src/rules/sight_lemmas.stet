@@ -55,6 +55,7 @@ proof fn foot_is_inside(line_x: Int, line_y: Int, body_x: Int, body_y: Int) {
 
   claim x * x + y * y < body_radius * body_radius * line * line
 
+  // The way from the foot to the body is square to the line.
   prove x == -line_y * across and y == line_x * across
   scaled_up(x, y, line_x, line_y, across, line)
 }
