@@ -59,6 +59,19 @@ spec fn can_be_planned(attack: Play) -> Bool {
     and every incident in attack.incidents { incident.tick < attack.frames.size }
 }
 
+// There are too few incidents for comfort to outweigh seeing one, and there's time to turn to each.
+spec fn can_be_weighed(incidents: [Incident]) -> Bool {
+  incidents.size <= 20 and every i, incident in incidents {
+    incident.tick >= tick_before(i, incidents) + turning_ticks and can_be_faced(incident)
+  }
+}
+
+// Turning toward the incident brings it into view. A proof can't follow the trigonometry.
+spec fn can_be_faced(incident: Incident) -> Bool {
+  opaque
+  every spot in 0..=last_spot { sight.is_ahead(facing(incident, spot), incident.place) }
+}
+
 // Runs to the spot for each incident in turn, and watches the ball until it's time to look there.
 fn best_route(attack: Play, start: Stance) -> Route {
   claim result.stances[0] == start

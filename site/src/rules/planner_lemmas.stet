@@ -18,23 +18,13 @@ spec fn shows_from(spot: Spot, incident: Incident) -> Bool {
   incident.is_visible_from(facing(incident, spot))
 }
 
-spec fn can_be_faced(incident: Incident) -> Bool {
-  opaque
-  every spot in 0..=last_spot { sight.is_ahead(facing(incident, spot), incident.place) }
-}
-
 spec fn tick_before(index: Int, incidents: [Incident]) -> Size {
   require 0 <= index <= incidents.size
 
   if index == 0 { 0 } else { incidents[index - 1].tick }
 }
 
-spec fn can_be_weighed(incidents: [Incident]) -> Bool {
-  incidents.size <= 20 and every i, incident in incidents {
-    incident.tick >= tick_before(i, incidents) + turning_ticks and can_be_faced(incident)
-  }
-}
-
+// How many incidents show, if each is watched from its own spot.
 spec fn shown_by(spots: [Spot], incidents: [Incident]) -> Int {
   require spots.size <= incidents.size
 
@@ -49,6 +39,7 @@ spec fn can_be_run(spots: [Spot], incidents: [Incident], start: Spot) -> Bool {
   }
 }
 
+// The plan can be run, and isn't worth much more than the incidents that it sees.
 spec fn is_sound(plan: Plan, done: Int, incidents: [Incident], start: Spot) -> Bool {
   plan.spots.size == done
     and plan.end == (plan.spots.last() else start)
