@@ -103,3 +103,12 @@ test "the ball fades only when it's outside the view" {
   expect not Scene(attack, Route(Stance { spot: 9, heading: 270 }), 0.0).is_ball_hidden
   expect Scene(attack, Route(Stance { spot: 9, heading: 90 }), 0.0).is_ball_hidden
 }
+
+const map_styles: [u8] = embed "court_map.css"
+const athlete_styles: [u8] = embed "athlete.css"
+
+// A page test can't read opacity, so it only sees that a hidden player has the class.
+test "the style sheets fade a hidden player" {
+  expect map_styles.contains("\n.hidden \{ opacity: 0; }")
+  expect athlete_styles.contains("\n.hidden \{ opacity: 0.25; }")
+}
