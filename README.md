@@ -39,42 +39,69 @@ The brief left these open, and no umpire has checked them.
 - A whistle answers the latest unanswered incident of the last three seconds, and is late after one
   second. A whistle for an incident that you couldn't see, or for none, is a guess. A second press
   within half a second is part of the same whistle.
+- A player fades when her middle is out of view or behind another player. The two in an incident
+  that you could see don't fade for 0.6 s, since you're marked on it.
+- Below ten frames a second, or in a stall, play slows down and doesn't skip ahead.
 - Play runs on after a whistle, and the suggested route has the benefit of hindsight.
 
 ## The rules, and how they're checked
 
+The proofs are about values, and cover the calls that return. That the page passes them the right
+values and draws their answers is only tested, by reading it back. A tick is a twentieth of a second.
+
 **An incident counts as visible only if it was within the field of view and unblocked.**
 
-- Proved: a sightline is clear exactly when it's within 45° of the way that the umpire faces and
-  passes through no player. The debrief asks that of where you stood at the incident's moment. It
-  never praises you, or calls you slow, for an incident that wasn't visible.
-- Only tested: turning a heading in degrees into a direction, and that an incident records where
-  the players really were.
+- Proved: an incident is visible exactly when it's within 45° of the way that the umpire faces, and
+  the line to it passes through no player. The debrief and the planner both go by that rule, from
+  where the umpire stood at its moment. You're never praised, or called slow, for one that wasn't
+  visible. An incident has every player where she stood then, and is midway between its own two.
+- Only tested: turning a heading into a direction (all 360 are tried), that a player is 50 cm wide,
+  and that of several players in the way, the nearest is named.
 
 **Each whistle matches at most one incident.**
 
-- Proved: no whistle and no incident is matched twice, each match is within three seconds, and a
-  whistle isn't left over while an incident that it could answer is too.
-- Only tested: that the latest incident is the one chosen, and the reaction times and totals that
-  the debrief makes from the matches.
+- Proved: in the marks that the debrief shows, each whistle turns up exactly once, as the answer to
+  one incident of the last three seconds or as a stray. A whistle isn't a stray while an incident
+  that it could answer goes unanswered. The totals follow from those marks, and the logbook's new
+  entry has the same totals and leaves the 49 before it alone.
+- Proved: a press is a new whistle exactly when it's the first, or ten ticks or more after the last.
+- Only tested: that the marks give a whistle to the latest incident that's open to it. That's proved
+  of the matching, but not carried through. Saving and loading the logbook are only tested too.
 
 **The suggested route stays off the court and never moves faster than the trainee may.**
 
-- Proved: your run and the suggestion are the same type, `Route`. At each tick, of which there are
-  20 a second, every Route is off the court and has moved at most 20 cm and turned at most 9°. A
-  route that's suggested starts where you did, and sees more than you did. The planner checks that
-  last part on every call, and otherwise suggests nothing.
-- Only tested: that no legal route sees more than the planner's, against a slow search of every
-  step. "No route would have seen more" rests on that test.
+- Proved: your run and the suggestion are the same type, `Route`. In each tick, every Route keeps a
+  metre outside one line, moves at most 20 cm and turns at most 9°. A route that's suggested starts
+  where you did. That it sees more than you did is checked on every call, or nothing is suggested.
+- Only tested: that your controls can reach that running speed, and that the route on the map goes
+  round the corner.
 
-The plays (nobody offside, no stepping with the ball), the controls, the debrief's figures, advice
-and drawings, and the logbook are only tested. The scenery was only looked at, and the whistle's
-sound hasn't been listened to.
+**"No route would have seen more" is true when it's said.**
+
+- Proved: no Route from your starting spot sees more than the suggestion, or than you did if there's
+  no suggestion. That takes for granted that the play has at most 20 incidents, each a second or more
+  after the last or the start and none after the end, and that turning toward one brings it into view.
+- Tested on all 2,997 plays: that those things hold, and that a slow search of every step agrees.
+- Which of several routes that see as much is chosen is a matter of taste, and has no check of its own.
+
+**Players who are hidden from your spot fade, and nothing goes by undrawn.**
+
+- Proved: a player is marked hidden exactly when she's out of view or behind another at that tick,
+  unless she's in a visible incident of the last 0.6 s. Only a visible incident flashes. The step
+  that's worked out for a frame is at most two ticks, however long the browser stalls.
+- Only tested: that the play moves by that step. No test can see how faint a hidden player is, so
+  one only checks that the style sheets have the rule.
+
+Nobody offside and no stepping with the ball are tested on all 2,997 plays. The ball, the poses, the
+controls, the advice and the drawings are tested on samples. Pausing is tested when the tab is hidden,
+but not when the window only loses focus. The scenery was only looked at, and the whistle's sound
+hasn't been listened to.
 
 ## The code
 
 In site/src, rules/ has the model and its claims, with no vars or views. drawing/ has the map, the
-umpire's view and the chart, screens/ puts those together, and session.stet holds the state.
+umpire's view and the chart, screens/ puts those together, and session.stet holds the state. The
+longer proofs are in the files named *_lemmas.stet, and proofs/ keeps the prover's slower finds.
 
 It uses Stet's look, icons, data_table, zoomable, tabs, dialog and shortcuts. Running and turning
 don't use shortcuts, which has no way to hear a key being let go, and its help sheet would have left
