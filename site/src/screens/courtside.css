@@ -1,12 +1,14 @@
-/* The whole screen has to show at once, so its width is limited by the window's height. */
+/* A play has to show all at once, so each layout sizes its drawings by the height that's left. */
 .courtside {
+  --width: min((100dvh - 5rem) * 1.66, (100dvh - 18rem) * 3);
   display: grid;
   grid-template: "stage stage stage" "left overhead right" / 1fr 35% 1fr;
   gap: 0.75rem 2rem;
   align-items: center;
-  width: min(100%, max(56rem, (100dvh - 5rem) * 1.66));
+  width: min(100%, var(--width));
   margin-inline: auto;
 }
+.courtside.ready { width: min(100%, max(56rem, var(--width))); }
 
 .stage { grid-area: stage; position: relative; aspect-ratio: 1000 / 330; overflow: hidden; border-radius: var(--radius); }
 .left { grid-area: left; min-width: 0; }
@@ -52,12 +54,18 @@
 }
 
 @media (max-width: 44rem) and (orientation: portrait) {
-  .courtside { grid-template: "stage stage" "overhead overhead" "left right" / 5fr 4fr; gap: 0.6rem; align-items: start; }
+  .courtside { --width: 100%; --view: min(100vw, 65dvh); --pads: 14.5rem; grid-template: "stage stage" "overhead overhead" "left right" / 5fr 4fr; gap: 0.6rem; align-items: start; }
   .courtside.ready { grid-template: "stage" "left" "right" "overhead" / 1fr; gap: 1rem; }
+  .stage { justify-self: center; width: min(100%, var(--view)); }
+  .courtside:not(.ready) .overhead { justify-self: center; width: min(100%, (100dvh - var(--view) * 0.33 - var(--pads) - 5.25rem) * 1.3); }
+}
+
+@media (max-width: 44rem) and (max-height: 40rem) and (orientation: portrait) {
+  .courtside { --pads: 10.25rem; }
 }
 
 /* A phone on its side has a pad under each thumb. */
 @media (max-height: 32rem) and (orientation: landscape) {
-  .courtside { grid-template: "left stage right" "left overhead right" / 1fr 48% 1fr; gap: 0.4rem 0.6rem; }
+  .courtside { --width: 56rem; grid-template: "left stage right" "left overhead right" / 1fr min(48%, (100dvh - 4.5rem) * 1.28) 1fr; gap: 0.4rem 0.6rem; }
   .overhead { justify-self: center; width: 58%; }
 }

@@ -1,5 +1,5 @@
-import test_tabs { css }
-import ../helpers { open_page, start_play }
+import test_tabs { css, open_blank_tab }
+import ../helpers { open_page }
 
 with test_tabs
 
@@ -15,7 +15,10 @@ test "on a small phone, scrolling down to the start button doesn't lose the umpi
 // The map and the buttons take over touches, so a trainee can't be asked to scroll during a play.
 test "on a screen of any size, a play needs no scrolling, and its map and buttons can be pressed" {
   set_time_limit(300s)
-  tab = start_play()
+  tab = open_blank_tab()
+  if each(true, false) { tab.add_touch_screen() }
+  tab.visit("/")
+  tab.click("Start the play")
   tab.press("p")
 
   // These take in each side of the style sheets' breakpoints.

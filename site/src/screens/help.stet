@@ -7,7 +7,8 @@ pub view Help(on.close) {
       <h3>"Moving"</h3>
       <p>
         "You run the dotted track, a metre outside the lines, at 4 m a second. Your eyes follow the ball until "
-        "you turn for yourself. Some fouls are off the ball, so look around."
+        "you turn for yourself. Some fouls are off the ball, so look around. You can also press the map: "
+        "outside the lines to run, and inside to look."
       </p>
       <h3>"What to whistle"</h3>
       <ul>

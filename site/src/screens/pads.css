@@ -1,6 +1,7 @@
 .pad { display: grid; grid-template-columns: 1fr 1fr; gap: 0.5rem; font-variant-numeric: tabular-nums; }
 .both { grid-column: 1 / -1; }
 [role="status"] { text-align: end; }
+[role="timer"], [role="status"] { font-size: min(1em, 3.75vw); white-space: nowrap; }
 
 button { width: 100%; min-width: 0; min-height: 3rem; padding-inline: 0.25rem; touch-action: none; user-select: none; -webkit-user-select: none; }
 button[aria-pressed="true"] { box-shadow: inset 0 0 0 2px var(--primary); background: var(--selected); }
@@ -9,4 +10,13 @@ kbd { color: inherit; font-weight: 700; }
 
 @media (pointer: coarse), (max-width: 56rem) {
   kbd { display: none; }
+}
+
+/* On a short screen the map needs the room, and the help has this hint too. */
+@media (max-height: 40rem) {
+  small { display: none; }
+}
+
+@media (max-width: 44rem) and (max-height: 40rem) and (orientation: portrait) {
+  .whistle { min-height: 4.75rem; }
 }
