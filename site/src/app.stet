@@ -5,6 +5,7 @@ import ./keys
 import ./screens/courtside { Courtside }
 import ./screens/debrief { Debrief }
 import ./screens/help { Help }
+import ./screens/press_guard { PressGuard }
 import ./screens/progress { Progress }
 import ./session
 import ./sound
@@ -17,7 +18,12 @@ view Page() {
     @shows_help = true
   }
 
-  <div class="page dark" on.keydown={keys.press(event)} on.keyup={keys.release(event)}>
+  <div
+    class="page dark"
+    on.keydown={keys.press(event)}
+    on.keyup={keys.release(event)}
+    on.pointerup={press_guard.note_release(event)}
+  >
     <header class="row">
       <h1><Icon name={icons.scan_eye}/>"Sightline"</h1>
       <span class="muted wide-only">"Netball umpire positioning"</span>
@@ -45,6 +51,7 @@ view Page() {
         }
       }
     </main>
+    <PressGuard/>
     if @shows_help { <Help on.close={@shows_help = false}/> }
     <dialog.ConfirmDialog/>
   </div>
