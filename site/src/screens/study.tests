@@ -135,3 +135,26 @@ test "the map's suggested route goes round the corner of the court, and through 
   // Unlike the map during a play, this one shows where the hidden players were.
   expect tab.count(css(".map.shows-hidden")) == 1
 }
+
+// Whether one of a path's legs runs over the point. A leg of no length isn't drawn.
+fn is_painted(path: Str, x: F64, y: F64) -> Bool {
+  for piece in path.split('M') {
+    var numbers = piece.words().list().filter_map(word => word.to_float())
+    if piece.has('V') { numbers.insert(2, copy numbers[0]) }
+    for i in 2..numbers.size by 2 {
+      (x1, y1, x2, y2) = (numbers[i - 2], numbers[i - 1], numbers[i], numbers[i + 1])
+      is_between = min(x1, x2) <= x <= max(x1, x2) and min(y1, y2) <= y <= max(y1, y2)
+      if is_between and (x1, y1) != (x2, y2) { return true }
+    }
+  }
+
+  false
+}
+
+test "the map shows the clear view that the advice names, even if it's only one spot wide" {
+  set_time_limit(180s)
+  tab = debrief_of_play(17, [])
+  tab.click("Incident 4")
+  expect tab.has_text(role(:tabpanel), "The nearest clear view was 9.0 m to your right.")
+  expect is_painted(tab.attribute(css(".stretches"), "d") else "", 1530.0 + 900.0, 1625.0)
+}
