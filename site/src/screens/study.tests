@@ -1,5 +1,8 @@
 import test_tabs { css, role, wait }
 import ../helpers { debrief_of_play, debrief_of_play_12, finish_play, numbers_in, start_play }
+import ../rules/court { last_spot, place_of }
+import ../rules/drill { Drill }
+import ../rules/sight
 
 with test_tabs
 
@@ -157,4 +160,26 @@ test "the map shows the clear view that the advice names, even if it's only one 
   tab.click("Incident 4")
   expect tab.has_text(role(:tabpanel), "The nearest clear view was 9.0 m to your right.")
   expect is_painted(tab.attribute(css(".stretches"), "d") else "", 1530.0 + 900.0, 1625.0)
+}
+
+// These have gaps of one spot, in the middle of the track and at its end.
+test "the map and the chart paint every spot with a clear line to an incident, and no other" {
+  set_time_limit(180s)
+  number = each(17, 18)
+  tab = debrief_of_play(number, [])
+  for index, incident in Play(Drill { level: :schools, number }).incidents {
+    tab.click("Incident {index + 1}")
+    on_map = tab.attribute(css(".stretches"), "d") else panic("the map has no stretches")
+
+    // A spot is one unit high on the chart, and spot 0 is at 152.
+    bar = ".bar.open:nth-child({index + 1} of .open)"
+    on_chart = tab.attribute(css(bar), "d") else panic("the chart has no bar")
+    bar_x = numbers_in(tab, bar, "d")[0]
+    for spot in 0..=last_spot {
+      place = place_of(spot)
+      is_clear = sight.nearest_blocker(place, incident.place, incident.bodies) is none
+      expect is_painted(on_chart, bar_x, 152.0 - F64(spot)) == is_clear
+      expect is_painted(on_map, F64(place.x), F64(place.y)) == is_clear
+    }
+  }
 }
