@@ -92,9 +92,16 @@ pub view Umpire(at: Viewpoint, is_suggested: Bool = false) {
   </g>
 }
 
+// The line goes halfway to the next spot at each end, so that even a single spot has a length.
 pub fn track_between(from: Spot, to: Spot) -> Text {
-  line_through([from, court.corner_spot.clamp(from, to), to].map(spot => Vector.at(place_of(spot))))
+  line_through([
+    midway(from, max(from - 1, 0)),
+    Vector.at(place_of(court.corner_spot.clamp(from, to))),
+    midway(to, min(to + 1, court.last_spot)),
+  ])
 }
+
+fn midway(a: Spot, b: Spot) -> Vector { Vector.at(place_of(a)).mixed(Vector.at(place_of(b)), 0.5) }
 
 // All the ground that's outside the field of view.
 fn behind(umpire: Viewpoint) -> Text {

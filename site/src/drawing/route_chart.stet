@@ -47,7 +47,7 @@ view Plot(attack: Play, run: Route, better: Route?) {
     <path class="bar" d="M {x} {top} V {bottom}"/>
     <path
       class="bar open"
-      d={clear_stretches(incident).map(((from, to)) => "M {x} {y_of(from)} V {y_of(to)} ").join("")}
+      d={clear_stretches(incident).map(((from, to)) => bar_between(x, from, to)).join("")}
     />
   }
   if better is some(route) { <path class="route suggested" d={line_of(attack, route)}/> }
@@ -56,6 +56,12 @@ view Plot(attack: Play, run: Route, better: Route?) {
 
 fn x_of(attack: Play, time: F64) -> F64 { left + (right - left) * time / F64(attack.last_tick()) }
 fn y_of(spot: Spot) -> F64 { bottom - (bottom - top) * F64(spot) / F64(last_spot) }
+
+// As on the map, a stretch goes halfway to the next spot at each end.
+fn bar_between(x: F64, from: Spot, to: Spot) -> Text {
+  half_a_spot = (y_of(0) - y_of(1)) / 2.0
+  "M {x} {y_of(from) + half_a_spot} V {y_of(to) - half_a_spot} "
+}
 
 fn line_of(attack: Play, run: Route) -> Text {
   line_through(List.filled_by(run.stances.size, tick => Vector {

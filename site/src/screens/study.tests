@@ -96,9 +96,9 @@ test "a trainee who takes the advice sees everything, and is offered no route" {
   expect tab.has_text(role(:tabpanel), "The nearest clear view was 4.2 m to your right.")
   expect tab.count(css(".route.suggested")) == 1
 
-  // The map and the chart both start their clear stretch there, at spot 30.
-  expect numbers_in(tab, ".stretches", "d")[..2] == [1950.0, 1625.0]
-  expect tab.count(css(`.bar.open[d^="M 388.8"][d*=" 122 V"]`)) == 1
+  // That's spot 30, and the map and the chart both start their clear stretch half a spot before it.
+  expect numbers_in(tab, ".stretches", "d")[..2] == [1940.0, 1625.0]
+  expect tab.count(css(`.bar.open[d^="M 388.8"][d*=" 122.5 V"]`)) == 1
 
   tab.click("Try it again")
   for (pause, x) in [(14s, 1950.0), (5s, 1530.0)] {
