@@ -66,3 +66,10 @@ test "a trainee who couldn't see an incident is never told to whistle for it" {
   expect about_whistle(Finding { sight: unseen, reaction: 30 })
     == "You whistled after 1.50 s without having seen it, so that was a guess."
 }
+
+test "advice doesn't say that 45 degrees is outside the view, when the help says it's inside" {
+  // This is 45.3 degrees to the umpire's right.
+  just_outside = Incident { ..contact([]), place: Point { x: 2655, y: 1125 } }
+  expect about_sight(just_outside, umpire)
+    == "It was just over 45° to your right, outside your view. Turning would have been enough."
+}
