@@ -73,3 +73,27 @@ test "advice doesn't say that 45 degrees is outside the view, when the help says
   expect about_sight(just_outside, umpire)
     == "It was just over 45° to your right, outside your view. Turning would have been enough."
 }
+
+test "whichever way the umpire faced, the angle in the advice is true, and is outside the view" (
+  spot: court.Spot,
+  x: u8,
+  y: u8,
+) {
+  place = Point { x: 1525 + 5 * Int(x), y: 5 * Int(y) }
+  eye = court.place_of(spot)
+  bearing = F64(place.y - eye.y).atan2(F64(place.x - eye.x))
+  for heading in 0..360 {
+    said = about_sight(Incident { ..contact([]), place }, Stance { spot, heading })
+    aside = bearing - F64(heading).to_radians()
+    angle = aside.cos().acos().to_degrees()
+    if not said.contains("outside your view") {
+      expect angle < 45.01
+      continue
+    }
+
+    degrees = said.cut_text("°").0.cut_last(' ').1?.to_float() else panic("there's no angle")
+    expect (degrees - angle).abs() <= 0.501
+    expect degrees > 45.0 or said.contains("just over 45°")
+    expect degrees == 180.0 or said.contains("° to your right") == (aside.sin() > 0.0)
+  }
+}
