@@ -6,6 +6,7 @@ import ./play { Incident, Play }
 import ./players { everyone }
 import ./review { Finding }
 import ./route { Stance, ticks_per_second }
+import ./sight { half_field_of_view }
 import ./whistles { answer_limit }
 
 pub fn seconds(ticks: Int) -> Text { "{(F64(ticks) / F64(ticks_per_second)).to_fixed(2)} s" }
@@ -23,7 +24,15 @@ pub fn about_sight(incident: Incident, stance: Stance) -> Text {
     :blocked(index) => "{everyone[index].title()} was in the way. {remedy(incident, stance)}"
     :out_of_view => {
       turn = turn_between(stance.heading, heading_to(stance.place(), incident.place))
-      "It was {turn.abs()}° to your {side(turn)}, outside your view. {remedy(incident, stance)}"
+
+      // The turn is rounded, so it can come to the very angle that's still in view.
+      degrees = if turn.abs() == half_field_of_view {
+        "just over {turn.abs()}"
+      } else {
+        "{turn.abs()}"
+      }
+
+      "It was {degrees}° to your {side(turn)}, outside your view. {remedy(incident, stance)}"
     }
   }
 }
