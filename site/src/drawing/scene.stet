@@ -34,10 +34,12 @@ pub fn Scene.new(attack: Play, run: Route, time: F64) -> Scene {
         or is_being_judged(figure.player, attack, run, now))
   }
 
-  // A flash never gives away an incident that the umpire couldn't see.
-  claim if result.flash is not none {
+  // A flash is on an incident that the umpire could see, and so never gives another away.
+  claim if result.flash is some(flash) {
     any incident in attack.incidents {
-      is_recent(incident, now) and incident.is_visible_from(run.at(incident.tick))
+      is_recent(incident, now)
+        and incident.is_visible_from(run.at(incident.tick))
+        and identical(flash.place, Vector.at(incident.place))
     }
   }
 

@@ -8,6 +8,10 @@ part sight_lemmas
 pub const body_radius = 25
 pub const half_field_of_view = 45  // Degrees to each side.
 
+// The claims below would still hold of wider players. And the drawings and the advice read the
+// angle from here, while `is_in_view` has 45 degrees built in.
+claim 2 * body_radius == 50 and half_field_of_view == 45
+
 // `by` is the index of the nearest body that's in the way.
 pub type Sight = clear | out_of_view | blocked(by: Size)
 
