@@ -44,6 +44,11 @@ test "a foul is closer than 0.9 m, and leaves time to whistle before the end" {
     expect distance(frame[incident.offender.opponent().index()], incident.place) <= 45
     expect incident.tick + answer_limit <= play.last_tick()
   }
+
+  // So a whistle never has two incidents to choose from.
+  for i in 1..play.incidents.size {
+    expect play.incidents[i].tick - play.incidents[i - 1].tick > answer_limit
+  }
 }
 
 test "from every spot and at every heading, an incident is in view to 45 degrees and no further" {
