@@ -12,6 +12,25 @@ and replays a route that would have seen more.
 It's written in Stet, whose pages are experimental. It has no server, and has only been tried in
 Chromium.
 
+## Questions for the owner
+
+The brief doesn't settle these, and no umpire has checked the model below.
+
+1. **Should a whistle for a fair challenge count as a late whistle for an earlier foul?** It does
+   now, if that foul is unanswered and under three seconds old. Half of all fair challenges come that
+   soon after a foul. In Schools 1, whistle only at 21.65 s, just after the fair challenge, and it's
+   put down to the foul at 18.70 s. So a guess can be marked as a slow reaction. The alternative is
+   to stop waiting for a foul's whistle at the next challenge, which would call some slow whistles
+   guesses.
+2. **Is an incident that no route could see poor position?** It's marked so now. The fourth in
+   Schools 741 can't be seen from anywhere, and no route sees every incident in Club 259, 266 or 457,
+   or National 482, 513 or 608. Those could go unmarked, or the seven plays could be replaced.
+3. **Should a lucky guess count as poor position too?** It's only a guess now, so a trainee who
+   whistles all the time has no poor position, and a good call for everything that was in view.
+4. **Is one moment enough to judge sight by?** A foul is acted for over half a second. For a trainee
+   who stands still, one blocked foul in 45 is in the clear a quarter of a second later, and a whistle
+   for it is still a guess.
+
 ## Using it
 
 Choose a level and a play number. The same two always give the same play, so a class can share one.
@@ -24,14 +43,18 @@ Choose a level and a play number. The same two always give the same play, so a c
 | Whistle | Space |
 | Pause | P |
 
-Each has a button too, for touch screens. The browser keeps a logbook of your last 50 plays.
+Each has a button too, for touch screens. A play fits the screen without scrolling, down to 320 × 460
+or 568 × 280. A double tap that starts a play is one tap, and the debrief ignores taps for its first
+half second. The browser keeps a logbook of your last 50 plays, with their totals but not their
+debriefs.
 
 ## The model
 
-The brief left these open, and no umpire has checked them.
+The brief left these open.
 
 - You run a track a metre outside the lines, from just short of halfway round to the post. You run
-  at 4 m/s with no time to speed up, and turn at up to 180° a second. Your view is 90° wide.
+  at 4 m/s with no time to speed up, and turn at up to 180° a second, or 100° with a turning key or
+  button. Your view is 90° wide.
 - An incident is a contact or an obstruction. It's judged at one moment, at the middle of the gap
   between its two players.
 - Sight is worked out from above. Each player is a disc 50 cm wide, and the two in an incident can
@@ -52,11 +75,11 @@ values and draws their answers is only tested, by reading it back. A tick is a t
 **An incident counts as visible only if it was within the field of view and unblocked.**
 
 - Proved: an incident is visible exactly when it's within 45° of the way that the umpire faces, and
-  the line to it passes through no player. The debrief and the planner both go by that rule, from
-  where the umpire stood at its moment. You're never praised, or called slow, for one that wasn't
-  visible. An incident has every player where she stood then, and is midway between its own two.
-- Only tested: turning a heading into a direction (all 360 are tried), that a player is 50 cm wide,
-  and that of several players in the way, the nearest is named.
+  the line to it passes through no player's 50 cm disc. The debrief and the planner both go by that
+  rule, from where the umpire stood at its moment. You're never praised, or called slow, for one that
+  wasn't visible. An incident has every player where she stood then, and is midway between its own two.
+- Only tested: turning a heading into a direction (all 360 are tried), that of several players in the
+  way the nearest is named, and that the map and the chart paint just the places with a clear view.
 
 **Each whistle matches at most one incident.**
 
@@ -65,8 +88,8 @@ values and draws their answers is only tested, by reading it back. A tick is a t
   that it could answer goes unanswered. The totals follow from those marks, and the logbook's new
   entry has the same totals and leaves the 49 before it alone.
 - Proved: a press is a new whistle exactly when it's the first, or ten ticks or more after the last.
-- Only tested: that the marks give a whistle to the latest incident that's open to it. That's proved
-  of the matching, but not carried through. Saving and loading the logbook are only tested too.
+- Tested on all 2,997 plays: that incidents are over three seconds apart, so a whistle never has two
+  to choose from. Saving and loading the logbook are only tested too.
 
 **The suggested route stays off the court and never moves faster than the trainee may.**
 
@@ -87,15 +110,15 @@ values and draws their answers is only tested, by reading it back. A tick is a t
 **Players who are hidden from your spot fade, and nothing goes by undrawn.**
 
 - Proved: a player is marked hidden exactly when she's out of view or behind another at that tick,
-  unless she's in a visible incident of the last 0.6 s. Only a visible incident flashes. The step
-  that's worked out for a frame is at most two ticks, however long the browser stalls.
-- Only tested: that the play moves by that step. No test can see how faint a hidden player is, so
-  one only checks that the style sheets have the rule.
+  unless she's in a visible incident of the last 0.6 s. A flash is only ever on a visible incident.
+  The step that's worked out for a frame is at most two ticks, however long the browser stalls.
+- Only tested: that a flash appears at all, and that the play moves by that step. No test can see how
+  faint a hidden player is, so one only checks that the style sheets have the rule.
 
 Nobody offside and no stepping with the ball are tested on all 2,997 plays. The ball, the poses, the
-controls, the advice and the drawings are tested on samples. Pausing is tested when the tab is hidden,
-but not when the window only loses focus. The scenery was only looked at, and the whistle's sound
-hasn't been listened to.
+controls, the advice, the drawings and the sizes of screen are tested on samples. Pausing is tested when
+the tab is hidden. Pausing when the window loses focus, and how faint a hidden player is, were only
+tried by hand. The scenery was only looked at, and the whistle's sound was measured but not listened to.
 
 ## The code
 
