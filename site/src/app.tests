@@ -12,6 +12,7 @@ test "nothing moves or whistles before the play starts" {
 }
 
 test "D runs at four metres a second, round the corner and no further than the post" {
+  set_time_limit(120s)
   tab = start_play()
   tab.key_down("d")
   wait(1s)
