@@ -24,8 +24,9 @@ pub fn numbers_in(tab: BrowserTab, selector: Str, attribute: Str) -> List<F64> {
   text.replace("(", " ").replace(")", " ").words().list().filter_map(word => word.to_float())
 }
 
-// Umpires the rest of a Schools play, and whistles at each of these times since now.
-pub fn finish_play(tab: BrowserTab, whistles: [Duration]) {
+// Umpires the rest of a play, and whistles at each of these times since now. A Schools play is over
+// in 31 s, and a National one in 37 s.
+pub fn finish_play(tab: BrowserTab, whistles: [Duration], length: Duration = 31s) {
   var now = 0s
   for time in whistles {
     wait(time - now)
@@ -33,7 +34,7 @@ pub fn finish_play(tab: BrowserTab, whistles: [Duration]) {
     now = time
   }
 
-  wait(31s - now)
+  wait(length - now)
 }
 
 // Umpires Schools play 12 without leaving (1530, 1625) or looking away from the ball. Its

@@ -1,4 +1,8 @@
+import ./attempt { Attempt }
+import ./controls { Controls }
 import ./court { Point }
+import ./drill { Drill, Level }
+import ./play { Play }
 import ./players { defender }
 import ./route { Stance }
 
@@ -53,4 +57,50 @@ test "one whistle earns one call, however close together the incidents are" {
 test "a review may have no incidents, or no whistles" {
   expect review_of([], [5, 50]) == Review { findings: [], strays: [5, 50] }
   expect Lesson.all.map(lesson => review_of([open(100)], []).count(lesson)) == [0, 0, 1, 0]
+}
+
+// Marks play 1 of a level, for a trainee who never runs or turns for herself.
+fn standing_still(level: Level, blown: [Size]) -> Review {
+  attack = Play(Drill { level, number: 1 })
+  var trainee = Attempt()
+  trainee.advance(attack, Controls(), F64(attack.last_tick()))
+  Review(attack.incidents, trainee.run, blown)
+}
+
+fn totals(marked: Review) -> List<Int> { Lesson.all.map(lesson => marked.count(lesson)) }
+
+// In National 1, the second foul is at tick 191 (9.55 s), and a fair challenge at 232 (11.60 s).
+test "a foul stops waiting for its whistle at the moment of the next fair challenge" {
+  just_before = standing_still(:national, [231])
+  expect just_before.findings[1].verdict() == :late and just_before.findings[1].reaction == 40
+  expect totals(just_before) == [0, 2, 4, 0]
+
+  for tick in [232, 242] {
+    marked = standing_still(:national, [Size(tick)])
+    expect marked.findings[1].verdict() == :missed and marked.strays == [Size(tick)]
+    expect totals(marked) == [0, 2, 4, 1]
+  }
+}
+
+test "a whistle for a fair challenge takes nothing from the good call before it" {
+  marked = standing_still(:national, [201, 242])
+  expect marked.findings[1].verdict() == :called and marked.strays == [242]
+  expect totals(marked) == [1, 2, 3, 1]
+}
+
+// In Schools 1, the third foul is at tick 374 (18.70 s), and a fair challenge at 423 (21.15 s).
+test "a whistle for a fair challenge isn't a lucky guess at a blocked foul" {
+  marked = standing_still(:schools, [433])
+  expect marked.findings[2].verdict() == :blocked and marked.strays == [433]
+  expect totals(marked) == [0, 1, 3, 1]
+}
+
+// In Schools 1, the first foul is at tick 139 (6.95 s).
+test "with no fair challenge since, a foul waits three seconds" {
+  last_chance = standing_still(:schools, [199])
+  expect last_chance.findings[0].verdict() == :late and last_chance.findings[0].reaction == 60
+  expect totals(last_chance) == [0, 1, 3, 0]
+
+  too_late = standing_still(:schools, [200])
+  expect too_late.strays == [200] and totals(too_late) == [0, 1, 3, 1]
 }

@@ -1,5 +1,5 @@
 import test_tabs { css }
-import ../helpers { debrief_of_play, debrief_of_play_12, finish_play }
+import ../helpers { debrief_of_play, debrief_of_play_12, finish_play, open_page }
 
 with test_tabs
 
@@ -42,4 +42,20 @@ test "the debrief doesn't promise every incident in a play where no route sees t
   set_time_limit(180s)
   expect debrief_of_play(741, []).texts(css(".debrief hgroup p"))
     == ["The suggested route sees 3, at your own running speed."]
+}
+
+test "a whistle for a fair challenge is a wrong guess, and isn't put down to the foul before it" {
+  set_time_limit(180s)
+  tab = open_page()
+  tab.click("National")
+  tab.click("Start the play")
+  finish_play(tab, [12.1s], length: 37s)
+  expect tab.texts(css(".tally .total")) == ["0", "2", "4", "1"]
+  expect tab.texts(css(".calls tbody tr"))[1..3] == [
+    "2. Contact by Gold GA on Green GD 9.55 s Clear – Missed in plain view",
+    "A fair challenge by Green WD 12.10 s – – Wrong guess",
+  ]
+
+  tab.click("Incident 2")
+  expect not tab.has_text(css(".account p"), "didn't whistle")
 }
