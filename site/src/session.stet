@@ -75,7 +75,7 @@ task run_play {
 
 fn finish() {
   @phase = :finished
-  (played, marked) = (@chosen, Review(@attack.incidents, @trainee.run, @trainee.whistles))
+  (played, marked) = (@chosen, Review(@attack, @trainee.run, @trainee.whistles))
   @book.change(it => it.add(played, marked))
 }
 

@@ -1,5 +1,5 @@
 // Marks a run: what the trainee could see of each incident, and what they did about it.
-import ./play { Incident }
+import ./play { Incident, Play }
 import ./route { Route }
 import ./sight { Sight }
 import ./whistles { Answer, answer_limit, match_whistles, prompt_limit }
@@ -48,7 +48,8 @@ spec fn Finding.is_prompt(self) -> Bool { @reaction is some(ticks) and ticks <= 
 // There's a finding for each incident. A stray is the tick of a whistle that answered none.
 pub data Review { findings: List<Finding>, strays: List<Size> }
 
-pub fn Review.new(incidents: [Incident], run: Route, blown: [Size]) -> Review {
+pub fn Review.new(attack: Play, run: Route, blown: [Size]) -> Review {
+  spec incidents = attack.incidents
   claim result.findings.size == incidents.size
   claim every i, incident in incidents {
     result.findings[i].sight == incident.sight_from(run.at(incident.tick))
@@ -70,6 +71,13 @@ pub fn Review.new(incidents: [Incident], run: Route, blown: [Size]) -> Review {
 
   claim every finding in result.findings { (finding.reaction else 0) <= answer_limit }
 
+  // A whistle that may have penalised fair play is never put down to an earlier foul.
+  claim every i, incident in incidents {
+    if result.findings[i].reaction is some(ticks) {
+      not has_fair_challenge(attack, incident.tick, incident.tick + ticks)
+    }
+  }
+
   // Nobody is marked down both for missing an incident and for a whistle that answered it.
   claim every i, incident in incidents {
     if result.findings[i].reaction is none {
@@ -80,9 +88,9 @@ pub fn Review.new(incidents: [Incident], run: Route, blown: [Size]) -> Review {
   // Nobody gets more good calls than they blew whistles.
   claim result.count(:good) <= blown.size
 
-  answers = match_whistles(blown, incidents.map(incident => incident.tick))
+  answers = match_whistles(blown, attack.incidents.map(incident => incident.tick))
   var findings = List<Finding>()
-  for index, incident in incidents {
+  for index, incident in attack.incidents {
     // Each finding so far tells of its own incident's answer, and of no other.
     invariant findings.size == index
       and every i in 0..index { tells_of(findings[i], i, incidents, blown, answers) }
@@ -103,6 +111,10 @@ pub fn Review.new(incidents: [Incident], run: Route, blown: [Size]) -> Review {
 
   proof all_whistles_add_up(incidents, blown, answers, findings)
   Review { findings, strays }
+}
+
+spec fn has_fair_challenge(attack: Play, after: Int, until: Int) -> Bool {
+  any challenge in attack.plan.challenges { challenge.is_fair and after < challenge.tick <= until }
 }
 
 // From one tick to another there are as many whistles as there are answers and strays. An answer's

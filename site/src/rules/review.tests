@@ -2,13 +2,15 @@ import ./attempt { Attempt }
 import ./controls { Controls }
 import ./court { Point }
 import ./drill { Drill, Level }
-import ./play { Play }
 import ./players { defender }
 import ./route { Stance }
+import ./script { Script }
 
 // The umpire stands at (2150, 1625) throughout, and faces across the court.
 fn review_of(incidents: [Incident], blown: [Size]) -> Review {
-  Review(incidents, Route(Stance { spot: 40, heading: 270 }), blown)
+  plan = Script { beats: [], challenges: [] }
+  attack = Play { drill: Drill { level: :club, number: 1 }, plan, frames: [], incidents }
+  Review(attack, Route(Stance { spot: 40, heading: 270 }), blown)
 }
 
 fn open(tick: Size) -> Incident {
@@ -64,7 +66,7 @@ fn standing_still(level: Level, blown: [Size]) -> Review {
   attack = Play(Drill { level, number: 1 })
   var trainee = Attempt()
   trainee.advance(attack, Controls(), F64(attack.last_tick()))
-  Review(attack.incidents, trainee.run, blown)
+  Review(attack, trainee.run, blown)
 }
 
 fn totals(marked: Review) -> List<Int> { Lesson.all.map(lesson => marked.count(lesson)) }
@@ -103,4 +105,42 @@ test "with no fair challenge since, a foul waits three seconds" {
 
   too_late = standing_still(:schools, [200])
   expect too_late.strays == [200] and totals(too_late) == [0, 1, 3, 1]
+}
+
+// A slow model, which goes through a play tick by tick with at most one foul waiting. It returns
+// each foul's reaction time, and the strays.
+fn mark_tick_by_tick(attack: Play, blown: [Size]) -> (List<Size?>, List<Size>) {
+  var reactions = List<Size?>(), strays = List<Size>()
+  var waited: Size? = none
+  for tick in 0..=attack.last_tick() {
+    waited = if waited is some(ticks) and ticks < 60 { ticks + 1 } else { none }
+    if attack.plan.challenges.first_where(it => it.tick == tick) is some(challenge) {
+      waited = if challenge.is_fair { none } else { 0 }
+      if not challenge.is_fair { reactions.push(none) }
+    }
+
+    if not blown.has(tick) { continue }
+    if waited.take() is some(ticks) {
+      reactions[reactions.size - 1] = ticks
+    } else {
+      strays.push(tick)
+    }
+  }
+
+  (reactions, strays)
+}
+
+// Whistling at a steady beat, from each starting tick in turn, puts a whistle on every tick.
+test "whenever the whistles come, the marks agree with a slow model" (drill: Drill) {
+  attack = Play(drill)
+  for beat in [10, 37, 100, 800] {
+    for first in 0..beat {
+      var blown = List<Size>()
+      for tick in first..=attack.last_tick() by beat { blown.push(tick) }
+
+      marked = Review(attack, Route(attempt.start), blown)
+      expect (marked.findings.map(it => it.reaction), marked.strays)
+        == mark_tick_by_tick(attack, blown)
+    }
+  }
 }

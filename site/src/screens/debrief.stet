@@ -16,7 +16,7 @@ table meaning(lesson: Lesson) -> Str {
 }
 
 pub view Debrief(attack: Play, run: Route, whistles: [Size]) {
-  live marked = Review(attack.incidents, run, whistles)
+  live marked = Review(attack, run, whistles)
   live better = planner.suggest(attack, run)
 
   <div class="debrief stack">
