@@ -16,18 +16,12 @@ Chromium.
 
 The brief doesn't settle these, and no umpire has checked the model below.
 
-1. **Should a whistle for a fair challenge count as a late whistle for an earlier foul?** It does
-   now, if that foul is unanswered and under three seconds old. Half of all fair challenges come that
-   soon after a foul. In Schools 1, whistle only at 21.65 s, just after the fair challenge, and it's
-   put down to the foul at 18.70 s. So a guess can be marked as a slow reaction. The alternative is
-   to stop waiting for a foul's whistle at the next challenge, which would call some slow whistles
-   guesses.
-2. **Is an incident that no route could see poor position?** It's marked so now. The fourth in
+1. **Is an incident that no route could see poor position?** It's marked so now. The fourth in
    Schools 741 can't be seen from anywhere, and no route sees every incident in Club 259, 266 or 457,
    or National 482, 513 or 608. Those could go unmarked, or the seven plays could be replaced.
-3. **Should a lucky guess count as poor position too?** It's only a guess now, so a trainee who
+2. **Should a lucky guess count as poor position too?** It's only a guess now, so a trainee who
    whistles all the time has no poor position, and a good call for everything that was in view.
-4. **Is one moment enough to judge sight by?** A foul is acted for over half a second. For a trainee
+3. **Is one moment enough to judge sight by?** A foul is acted for over half a second. For a trainee
    who stands still, one blocked foul in 45 is in the clear a quarter of a second later, and a whistle
    for it is still a guess.
 
@@ -59,9 +53,12 @@ The brief left these open.
   between its two players.
 - Sight is worked out from above. Each player is a disc 50 cm wide, and the two in an incident can
   hide it too. The ball and the post hide nothing.
-- A whistle answers the latest unanswered incident of the last three seconds, and is late after one
-  second. A whistle for an incident that you couldn't see, or for none, is a guess. A second press
-  within half a second is part of the same whistle.
+- A foul waits for its whistle for three seconds, or until the moment of the next fair challenge,
+  whichever comes first, whether or not you could see that challenge. The whistle is late after one
+  second. Nobody can know what a whistle was meant for, so the rule has a limit: a slow whistle that
+  really was for the foul is a wrong guess once a fair challenge has come, and the foul goes unanswered.
+- A whistle for an incident that you couldn't see, or for none, is a guess. A second press within
+  half a second is part of the same whistle.
 - A player fades when her middle is out of view or behind another player. The two in an incident
   that you could see don't fade for 0.6 s, since you're marked on it.
 - Below ten frames a second, or in a stall, play slows down and doesn't skip ahead.
@@ -84,12 +81,15 @@ values and draws their answers is only tested, by reading it back. A tick is a t
 **Each whistle matches at most one incident.**
 
 - Proved: in the marks that the debrief shows, each whistle turns up exactly once, as the answer to
-  one incident of the last three seconds or as a stray. A whistle isn't a stray while an incident
-  that it could answer goes unanswered. The totals follow from those marks, and the logbook's new
-  entry has the same totals and leaves the 49 before it alone.
+  one incident of the last three seconds or as a stray. No whistle answers a foul once a later fair
+  challenge has come, and only that makes a stray of a whistle within three seconds of an unanswered
+  foul. The totals follow from those marks, and the logbook's new entry has the same totals and
+  leaves the 49 before it alone.
 - Proved: a press is a new whistle exactly when it's the first, or ten ticks or more after the last.
 - Tested on all 2,997 plays: that incidents are over three seconds apart, so a whistle never has two
-  to choose from. Saving and loading the logbook are only tested too.
+  to choose from, and that no fair challenge cuts into the second for a good call.
+- Only tested: saving and loading the logbook, and that the advice never denies a whistle that came
+  in the three seconds after a foul.
 
 **The suggested route stays off the court and never moves faster than the trainee may.**
 

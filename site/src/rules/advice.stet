@@ -55,18 +55,23 @@ fn side(amount: Int) -> Text {
   if amount < 0 { "left" } else { "right" }
 }
 
-pub fn about_whistle(finding: Finding) -> Text {
-  ticks = finding.reaction
-    else return if finding.sight == :clear {
-      "You didn't whistle in the three seconds after it."
-    } else {
-      "You were right not to whistle for what you couldn't see."
-    }
-
+pub fn about_whistle(incident: Incident, finding: Finding, strays: [Size]) -> Text {
+  ticks = finding.reaction else return about_no_answer(incident, finding, strays)
   match finding.verdict() {
     :late => "You whistled after {seconds(ticks)}. Aim for a second or less."
     :guessed => "You whistled after {seconds(ticks)} without having seen it, so that was a guess."
     else => "You whistled after {seconds(ticks)}."
+  }
+}
+
+fn about_no_answer(incident: Incident, finding: Finding, strays: [Size]) -> Text {
+  // Only a fair challenge can have kept so early a whistle from answering it, as Review claims.
+  if strays.first_where(tick => 0 <= tick - incident.tick <= answer_limit) is some(tick) {
+    "Your whistle at {seconds(tick)} doesn't count for it, since a fair challenge had come by then."
+  } else if finding.sight == :clear {
+    "You didn't whistle in the three seconds after it."
+  } else {
+    "You were right not to whistle for what you couldn't see."
   }
 }
 

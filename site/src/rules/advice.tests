@@ -1,6 +1,8 @@
 import ./court { Point }
 import ./drill { Drill }
 import ./players { defender }
+import ./review { Review }
+import ./route { Route }
 import ./script { Challenge, Script }
 import ./sight { Sight }
 
@@ -53,7 +55,9 @@ test "a stray whistle is explained by what was going on" {
   expect about_stray(attack, 210) == "A fair challenge by Green C"
 }
 
-test about_whistle {
+fn with_no_strays(finding: Finding) -> Text { about_whistle(contact([]), finding, []) }
+
+test with_no_strays {
   Finding { sight: :clear, reaction: 20 }   => "You whistled after 1.00 s."
   Finding { sight: :clear, reaction: 21 }   => "You whistled after 1.05 s. Aim for a second or less."
   Finding { sight: :clear, reaction: none } => "You didn't whistle in the three seconds after it."
@@ -61,10 +65,31 @@ test about_whistle {
 
 test "a trainee who couldn't see an incident is never told to whistle for it" {
   unseen = each(Sight.out_of_view, Sight.blocked(0))
-  expect about_whistle(Finding { sight: unseen, reaction: none })
+  expect with_no_strays(Finding { sight: unseen, reaction: none })
     == "You were right not to whistle for what you couldn't see."
-  expect about_whistle(Finding { sight: unseen, reaction: 30 })
+  expect with_no_strays(Finding { sight: unseen, reaction: 30 })
     == "You whistled after 1.50 s without having seen it, so that was a guess."
+}
+
+test "advice never says that a trainee didn't whistle in the three seconds after a foul if she did" (
+  drill: Drill,
+  is_facing_away: Bool,
+) {
+  attack = Play(drill)
+  run = Route(Stance { spot: 9, heading: if is_facing_away { 90 } else { 315 } })
+  for tick in 0..=attack.last_tick() {
+    // The first whistle is before any challenge, so it's always a stray, and never the one to name.
+    marked = Review(attack, run, [0, tick])
+    for index, incident in attack.incidents {
+      said = about_whistle(incident, marked.findings[index], marked.strays)
+      is_denied = said.contains("didn't whistle") or said.contains("not to whistle")
+      expect is_denied == not (incident.tick <= tick <= incident.tick + 60)
+      if not is_denied and marked.findings[index].reaction is none {
+        expect said.starts_with("Your whistle at {seconds(tick)} doesn't count for it")
+        expect attack.plan.challenges.any(it => it.is_fair and incident.tick < it.tick <= tick)
+      }
+    }
+  }
 }
 
 test "advice doesn't say that 45 degrees is outside the view, when the help says it's inside" {

@@ -1,6 +1,6 @@
 import ./drill { Level, last_play_number }
 import ./players { attacker, defender, everyone }
-import ./whistles { answer_limit }
+import ./whistles { answer_limit, prompt_limit }
 
 test "players stay onside, keep apart and never jump from place to place" {
   set_time_limit(300s)
@@ -43,6 +43,9 @@ test "a foul is closer than 0.9 m, and leaves time to whistle before the end" {
     expect distance(frame[incident.offender.index()], incident.place) <= 45
     expect distance(frame[incident.offender.opponent().index()], incident.place) <= 45
     expect incident.tick + answer_limit <= play.last_tick()
+
+    // A fair challenge never cuts into the second that a good call has.
+    expect play.plan.challenges.all(it => not (0 < it.tick - incident.tick <= prompt_limit))
   }
 
   // So a whistle never has two incidents to choose from.

@@ -81,14 +81,19 @@ pub fn Review.new(attack: Play, run: Route, blown: [Size]) -> Review {
   // Nobody is marked down both for missing an incident and for a whistle that answered it.
   claim every i, incident in incidents {
     if result.findings[i].reaction is none {
-      every stray in result.strays { not (0 <= stray - incident.tick <= answer_limit) }
+      every stray in result.strays {
+        if 0 <= stray - incident.tick <= answer_limit {
+          has_fair_challenge(attack, incident.tick, stray)
+        }
+      }
     }
   }
 
   // Nobody gets more good calls than they blew whistles.
   claim result.count(:good) <= blown.size
 
-  answers = match_whistles(blown, attack.incidents.map(incident => incident.tick))
+  fair_challenges = attack.plan.challenges.filter(it => it.is_fair).map(it => it.tick)
+  answers = match_whistles(blown, attack.incidents.map(it => it.tick), fair_challenges)
   var findings = List<Finding>()
   for index, incident in attack.incidents {
     // Each finding so far tells of its own incident's answer, and of no other.

@@ -132,6 +132,7 @@ fn mark_tick_by_tick(attack: Play, blown: [Size]) -> (List<Size?>, List<Size>) {
 
 // Whistling at a steady beat, from each starting tick in turn, puts a whistle on every tick.
 test "whenever the whistles come, the marks agree with a slow model" (drill: Drill) {
+  set_time_limit(120s)
   attack = Play(drill)
   for beat in [10, 37, 100, 800] {
     for first in 0..beat {

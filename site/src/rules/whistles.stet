@@ -11,28 +11,42 @@ claim ticks_per_second == 20 and prompt_limit == 20 and answer_limit == 60
 // Both are indexes, into the whistles and into the incidents.
 pub data Answer { whistle: Size, incident: Size }
 
+// An incident waits for three seconds, or until the moment of the next fair challenge.
+fn is_in_time(blown: Size, happened: Size, fair_challenges: [Size]) -> Bool {
+  happened <= blown <= happened + answer_limit
+    and not fair_challenges.any(challenge => happened < challenge <= blown)
+}
+
 // Each whistle in turn takes the last incident in the list that's still open to it.
-pub fn match_whistles(whistles: [Size], incidents: [Size]) -> List<Answer> {
+pub fn match_whistles(
+  whistles: [Size],
+  incidents: [Size],
+  fair_challenges: [Size],
+) -> List<Answer> {
   claim every answer in result {
     answer.whistle < whistles.size
       and answer.incident < incidents.size
-      and 0 <= whistles[answer.whistle] - incidents[answer.incident] <= answer_limit
+      and is_in_time(whistles[answer.whistle], incidents[answer.incident], fair_challenges)
   }
 
   // No whistle is used twice, and no incident is answered twice.
   claim are_one_to_one(result)
 
   // A whistle is never left over while an incident that it could have answered is left over too.
-  claim every whistle in 0..whistles.size { is_settled(whistle, whistles, incidents, result) }
+  claim every whistle in 0..whistles.size {
+    is_settled(whistle, whistles, incidents, fair_challenges, result)
+  }
 
   // A whistle passes over a later incident only if an earlier whistle has answered that one.
-  claim every answer in result { is_the_latest(answer, whistles, incidents, result) }
+  claim every answer in result {
+    is_the_latest(answer, whistles, incidents, fair_challenges, result)
+  }
 
   var answers = List<Answer>()
   for whistle, blown in whistles {
     invariant are_one_to_one(answers) and every answer in answers { answer.whistle < whistle }
 
-    if last_open_incident(blown, incidents, answers) is some(incident) {
+    if last_open_incident(blown, incidents, fair_challenges, answers) is some(incident) {
       answers.push(Answer { whistle, incident })
     }
   }
@@ -49,11 +63,17 @@ pub spec fn are_one_to_one(answers: [Answer]) -> Bool {
   }
 }
 
-spec fn is_settled(whistle: Int, whistles: [Size], incidents: [Size], answers: [Answer]) -> Bool {
+spec fn is_settled(
+  whistle: Int,
+  whistles: [Size],
+  incidents: [Size],
+  fair_challenges: [Size],
+  answers: [Answer],
+) -> Bool {
   require 0 <= whistle < whistles.size
 
   (any answer in answers { answer.whistle == whistle }) or every incident, happened in incidents {
-    if 0 <= whistles[whistle] - happened <= answer_limit {
+    if is_in_time(whistles[whistle], happened, fair_challenges) {
       any answer in answers { answer.incident == incident }
     }
   }
@@ -63,20 +83,26 @@ spec fn is_the_latest(
   answer: Answer,
   whistles: [Size],
   incidents: [Size],
+  fair_challenges: [Size],
   answers: [Answer],
 ) -> Bool {
   blown = whistles.get(answer.whistle) else return false
   every later, happened in incidents {
-    if later > answer.incident and 0 <= blown - happened <= answer_limit {
+    if later > answer.incident and is_in_time(blown, happened, fair_challenges) {
       any other in answers { other.incident == later and other.whistle < answer.whistle }
     }
   }
 }
 
-fn last_open_incident(blown: Size, incidents: [Size], answers: [Answer]) -> Size? {
+fn last_open_incident(
+  blown: Size,
+  incidents: [Size],
+  fair_challenges: [Size],
+  answers: [Answer],
+) -> Size? {
   for incident, happened in reverse incidents {
-    is_in_time = happened <= blown <= happened + answer_limit
-    if is_in_time and answers.all(answer => answer.incident != incident) { return incident }
+    is_unanswered = answers.all(answer => answer.incident != incident)
+    if is_unanswered and is_in_time(blown, happened, fair_challenges) { return incident }
   }
 
   none

@@ -1,5 +1,6 @@
-fn pairs(whistles: [Size], incidents: [Size]) -> List<(Int, Int)> {
-  match_whistles(whistles, incidents).map(answer => (Int(answer.whistle), Int(answer.incident)))
+fn pairs(whistles: [Size], incidents: [Size], fair: [Size] = []) -> List<(Int, Int)> {
+  match_whistles(whistles, incidents, fair)
+    .map(answer => (Int(answer.whistle), Int(answer.incident)))
 }
 
 test "a whistle counts from the incident until three seconds after it" {
@@ -7,6 +8,15 @@ test "a whistle counts from the incident until three seconds after it" {
   expect pairs([100], [100]) == [(0, 0)]
   expect pairs([160], [100]) == [(0, 0)]
   expect pairs([161], [100]) == []
+}
+
+test "a fair challenge ends the wait for an earlier incident, and for no other" {
+  expect pairs([139], [100], fair: [140]) == [(0, 0)]
+  expect pairs([140], [100], fair: [140]) == []
+  expect pairs([150], [100], fair: [170, 140]) == []
+  expect pairs([161], [100], fair: [170]) == []
+  expect pairs([110], [100], fair: [99, 100]) == [(0, 0)]
+  expect pairs([150, 160], [100, 145], fair: [140]) == [(0, 1)]
 }
 
 test "one whistle after two incidents answers only the later one" {

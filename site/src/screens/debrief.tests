@@ -1,4 +1,4 @@
-import test_tabs { css }
+import test_tabs { css, role }
 import ../helpers { debrief_of_play, debrief_of_play_12, finish_play, open_page }
 
 with test_tabs
@@ -58,4 +58,11 @@ test "a whistle for a fair challenge is a wrong guess, and isn't put down to the
 
   tab.click("Incident 2")
   expect not tab.has_text(css(".account p"), "didn't whistle")
+  expect tab.has_text(
+    css(".account p"),
+    "Your whistle at 12.10 s doesn't count for it, since a fair challenge had come by then.",
+  )
+
+  tab.click("How it works")
+  expect tab.has_text(role(:dialog), "or until the next fair challenge if that comes sooner")
 }

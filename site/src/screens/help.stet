@@ -17,7 +17,9 @@ pub view Help(on.close) {
         <li>"The same moves from further off are fair, whatever the crowd says."</li>
       </ul>
       <p>
-        "Play runs on after your whistle. A whistle is on time for one second, and counts as late for two more."
+        "Play runs on after your whistle. A whistle is on time for one second after a foul. It then counts "
+        "as late for two more, or until the next fair challenge if that comes sooner, even one that you "
+        "couldn't see. After that it's a guess."
       </p>
       <h3>"What counts as seen"</h3>
       <p>

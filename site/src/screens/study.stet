@@ -104,7 +104,8 @@ fn indexes_of(attack: Play) -> List<Size> {
 
 view Account(attack: Play, run: Route, marked: Review, chosen: Size, on.choose: Size) {
   live incident = attack.incidents[chosen]
-  live verdict = marked.findings[chosen].verdict()
+  live finding = marked.findings[chosen]
+  live verdict = @finding.verdict()
 
   <tabs.Tabs
     id="incidents"
@@ -126,7 +127,7 @@ view Account(attack: Play, run: Route, marked: Review, chosen: Size, on.choose: 
       {advice.what_happened(@incident)}
     </h3>
     <p>
-      "{advice.about_sight(@incident, run.at(@incident.tick))} {advice.about_whistle(marked.findings[chosen])}"
+      "{advice.about_sight(@incident, run.at(@incident.tick))} {advice.about_whistle(@incident, @finding, marked.strays)}"
     </p>
   </tabs.Panel>
 }
