@@ -107,6 +107,12 @@ test "with no fair challenge since, a foul waits three seconds" {
   expect too_late.strays == [200] and totals(too_late) == [0, 1, 3, 1]
 }
 
+test "a lucky guess keeps its verdict, and counts once as poor position and once as a guess" {
+  marked = standing_still(:schools, [149, 259, 384, 480])
+  expect marked.findings.map(it => it.verdict()) == [:called, :called, :guessed, :called]
+  expect totals(marked) == [3, 1, 0, 1]
+}
+
 // A slow model, which goes through a play tick by tick with at most one foul waiting. It returns
 // each foul's reaction time, and the strays.
 fn mark_tick_by_tick(attack: Play, blown: [Size]) -> (List<Size?>, List<Size>) {

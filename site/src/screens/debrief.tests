@@ -66,3 +66,23 @@ test "a whistle for a fair challenge is a wrong guess, and isn't put down to the
   tab.click("How it works")
   expect tab.has_text(role(:dialog), "or until the next fair challenge if that comes sooner")
 }
+
+test "a lucky guess is poor position too, in the debrief and in the new logbook entry" {
+  set_time_limit(180s)
+  tab = open_page()
+
+  // This was saved for the same whistles, when a lucky guess was only a guess.
+  tab.store(
+    :local,
+    "logbook",
+    `{"entries": [{"serial": 1, "drill": {"level": "schools", "number": 1}, "incidents": 4, "seen": 3, "good": 3, "position": 0, "reaction": 0, "guess": 1}]}`,
+  )
+  tab.click("Start the play")
+  finish_play(tab, [7.45s, 12.95s, 19.2s, 24s])
+  expect tab.texts(css(".calls .verdict")) == ["Good call", "Good call", "Lucky guess", "Good call"]
+  expect tab.texts(css(".tally .total")) == ["3", "1", "0", "1"]
+
+  tab.reload()
+  expect tab.texts(css(".progress tbody tr"))
+    == ["2 Schools 1 3 of 4 3 1 0 1", "1 Schools 1 3 of 4 3 0 0 1"]
+}
