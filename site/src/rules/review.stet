@@ -61,6 +61,12 @@ pub fn Review.new(attack: Play, run: Route, blown: [Size]) -> Review {
       == incident.is_visible_from(run.at(incident.tick))
   }
 
+  // Poor position goes by where the trainee stood and faced, so no whistle changes it.
+  claim result.count(:position) == incidents.count(it => not it.is_visible_from(run.at(it.tick)))
+
+  // Every incident is under one of these three headings.
+  claim result.count(:good) + result.count(:reaction) + result.count(:position) == incidents.size
+
   // Each whistle turns up exactly once, as one incident's answer or as a stray, and none is made
   // up.
   claim every tick: Size {
