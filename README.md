@@ -19,9 +19,7 @@ The brief doesn't settle these, and no umpire has checked the model below.
 1. **Is an incident that no route could see poor position?** It's marked so now. The fourth in
    Schools 741 can't be seen from anywhere, and no route sees every incident in Club 259, 266 or 457,
    or National 482, 513 or 608. Those could go unmarked, or the seven plays could be replaced.
-2. **Should a lucky guess count as poor position too?** It's only a guess now, so a trainee who
-   whistles all the time has no poor position, and a good call for everything that was in view.
-3. **Is one moment enough to judge sight by?** A foul is acted for over half a second. For a trainee
+2. **Is one moment enough to judge sight by?** A foul is acted for over half a second. For a trainee
    who stands still, one blocked foul in 45 is in the clear a quarter of a second later, and a whistle
    for it is still a guess.
 
@@ -59,6 +57,9 @@ The brief left these open.
   really was for the foul is a wrong guess once a fair challenge has come, and the foul goes unanswered.
 - A whistle for an incident that you couldn't see, or for none, is a guess. A second press within
   half a second is part of the same whistle.
+- An incident that you couldn't see is poor position, whether or not you whistled. So a lucky guess
+  counts once under Poor position and once under Guesses. A logbook entry keeps the totals that it
+  was saved with, so an older one may have a lucky guess under Guesses alone.
 - A player fades when her middle is out of view or behind another player. The two in an incident
   that you could see don't fade for 0.6 s, since you're marked on it.
 - Below ten frames a second, or in a stall, play slows down and doesn't skip ahead.
@@ -90,6 +91,11 @@ values and draws their answers is only tested, by reading it back. A tick is a t
   to choose from, and that no fair challenge cuts into the second for a good call.
 - Only tested: saving and loading the logbook, and that the advice never denies a whistle that came
   in the three seconds after a foul.
+
+**No whistle changes Poor position.**
+
+- Proved: Poor position is the number of incidents that weren't visible. With Good calls and Slow
+  reactions, it adds up to the number of incidents.
 
 **The suggested route stays off the court and never moves faster than the trainee may.**
 

@@ -59,7 +59,7 @@ pub fn about_whistle(incident: Incident, finding: Finding, strays: [Size]) -> Te
   ticks = finding.reaction else return about_no_answer(incident, finding, strays)
   match finding.verdict() {
     :late => "You whistled after {seconds(ticks)}. Aim for a second or less."
-    :guessed => "You whistled after {seconds(ticks)} without having seen it, so that was a guess."
+    :guessed => "You whistled after {seconds(ticks)} without having seen it, so that was a guess. It counts under both Poor position and Guesses."
     else => "You whistled after {seconds(ticks)}."
   }
 }

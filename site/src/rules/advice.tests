@@ -68,7 +68,7 @@ test "a trainee who couldn't see an incident is never told to whistle for it" {
   expect with_no_strays(Finding { sight: unseen, reaction: none })
     == "You were right not to whistle for what you couldn't see."
   expect with_no_strays(Finding { sight: unseen, reaction: 30 })
-    == "You whistled after 1.50 s without having seen it, so that was a guess."
+    == "You whistled after 1.50 s without having seen it, so that was a guess. It counts under both Poor position and Guesses."
 }
 
 test "advice never says that a trainee didn't whistle in the three seconds after a foul if she did" (

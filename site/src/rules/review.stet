@@ -22,6 +22,11 @@ pub table Verdict | title: Str             | lesson: Lesson {
   guessed         | "Lucky guess"          | :guess
 }
 
+// Where a trainee stood doesn't depend on whether she whistled, so a lucky guess has two lessons.
+fn Verdict.counts_under(self, lesson: Lesson) -> Bool {
+  lesson == @lesson or (self == :guessed and lesson == :position)
+}
+
 // `reaction` is the number of ticks from the incident to its whistle, if it had one.
 pub data Finding { sight: Sight, reaction: Size? }
 
@@ -161,12 +166,12 @@ pub fn Review.count(self, lesson: Lesson) -> Int {
   claim result == match lesson {
     :good => @findings.count(it => it.sight == :clear and it.is_prompt())
     :reaction => @findings.count(it => it.sight == :clear and not it.is_prompt())
-    :position => @findings.count(it => it.sight != :clear and it.reaction is none)
+    :position => @findings.count(it => it.sight != :clear)
     :guess => @findings.count(it => it.sight != :clear and it.reaction is not none) + @strays.size
   }
 
   strays = if lesson == :guess { @strays.size } else { 0 }
-  @findings.count(finding => finding.verdict().lesson == lesson) + strays
+  @findings.count(finding => finding.verdict().counts_under(lesson)) + strays
 }
 
 pub fn Review.seen(self) -> Size {

@@ -38,7 +38,7 @@ test "each way of calling or missing an incident gets its own verdict" {
     == [:called, :late, :missed, :blocked, :facing_away, :guessed, :guessed]
   expect marked.findings[1].reaction == 21
   expect marked.strays == [50]
-  expect Lesson.all.map(lesson => marked.count(lesson)) == [1, 2, 2, 3]
+  expect Lesson.all.map(lesson => marked.count(lesson)) == [1, 4, 2, 3]
   expect marked.seen() == 3
 }
 

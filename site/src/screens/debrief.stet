@@ -51,6 +51,11 @@ pub view Debrief(attack: Play, run: Route, whistles: [Size]) {
         </div>
       }
     </dl>
+    if @marked.findings.any(finding => finding.verdict() == :guessed) {
+      <p class="muted">
+        "A lucky guess counts under both Poor position and Guesses, since you whistled for a foul that you couldn't see."
+      </p>
+    }
     <Study attack={attack} run={run} better={@better} marked={@marked}/>
     <h3>"Every incident and whistle"</h3>
     <CallsTable attack={attack} marked={@marked}/>

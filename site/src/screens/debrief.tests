@@ -3,13 +3,15 @@ import ../helpers { debrief_of_play, debrief_of_play_12, finish_play, open_page 
 
 with test_tabs
 
+const counted_twice = "A lucky guess counts under both Poor position and Guesses"
+
 test "the debrief tells poor position from slow reactions and guesses" {
   set_time_limit(180s)
   tab = debrief_of_play_12([1s, 10.4s, 11.4s, 17s, 22s])
   expect tab.is_visible("You could see 2 of 4 incidents")
   expect tab.is_visible("The suggested route sees 4, at your own running speed.")
   expect tab.texts(css(".tally dt")) == ["Good calls", "Poor position", "Slow reactions", "Guesses"]
-  expect tab.texts(css(".tally .total")) == ["1", "1", "1", "3"]
+  expect tab.texts(css(".tally .total")) == ["1", "2", "1", "3"]
   expect tab.texts(css(".calls tbody tr")) == [
     "No foul in the last three seconds 1.00 s – – Wrong guess",
     "1. Contact by Green GK on Gold GS 4.50 s Facing away – Out of view",
@@ -24,6 +26,7 @@ test "a second try is marked by itself" {
   set_time_limit(180s)
   tab = debrief_of_play_12([10.4s, 16s])
   expect tab.texts(css(".tally .total")) == ["2", "2", "0", "0"]
+  expect not tab.has_text(css(".debrief"), counted_twice)
   tab.click("Try it again")
   finish_play(tab, [])
   expect tab.texts(css(".tally .total")) == ["0", "2", "2", "0"]
@@ -81,6 +84,8 @@ test "a lucky guess is poor position too, in the debrief and in the new logbook 
   finish_play(tab, [7.45s, 12.95s, 19.2s, 24s])
   expect tab.texts(css(".calls .verdict")) == ["Good call", "Good call", "Lucky guess", "Good call"]
   expect tab.texts(css(".tally .total")) == ["3", "1", "0", "1"]
+  expect tab.has_text(css(".debrief"), counted_twice)
+  expect tab.has_text(css(".account p"), "It counts under both Poor position and Guesses.")
 
   tab.reload()
   expect tab.texts(css(".progress tbody tr"))
