@@ -1,4 +1,5 @@
 import test_tabs { BrowserTab, css, open_tab, wait }
+import ./rules/drill { Drill }
 
 // Ten frames a second is the fewest at which play keeps to the clock.
 pub fn open_page() -> BrowserTab {
@@ -52,3 +53,14 @@ pub fn debrief_of_play(number: Int, whistles: [Duration]) -> BrowserTab {
   finish_play(tab, whistles)
   tab
 }
+
+// The seven plays that were replaced, because no route saw every incident in them.
+pub const replaced_plays: List<Drill> = [
+  Drill { level: :schools, number: 741 },
+  Drill { level: :club, number: 259 },
+  Drill { level: :club, number: 266 },
+  Drill { level: :club, number: 457 },
+  Drill { level: :national, number: 482 },
+  Drill { level: :national, number: 513 },
+  Drill { level: :national, number: 608 },
+]

@@ -1,3 +1,4 @@
+import ../helpers { replaced_plays }
 import ./drill { Level, last_play_number }
 import ./players { attacker, defender, everyone }
 import ./whistles { answer_limit, prompt_limit }
@@ -75,4 +76,42 @@ test "a level and a number always give the same play" {
   })
 
   expect last_incidents == ["536: 2728, 669", "549: 2721, 1164", "611: 2545, 497"]
+}
+
+// Every pass, challenge and incident of a play, and where each player is at each tick.
+fn numbers_of(play: Play) -> List<Int> {
+  var numbers = List<Int>()
+  for beat in play.plan.beats {
+    numbers.extend([Int(beat.holder), beat.receiver.map(pair => Int(pair)) else -1])
+  }
+
+  for it in play.plan.challenges {
+    numbers.extend([Int(it.tick), Int(it.by.index()), Int(it.foul), Int(it.is_fair)])
+  }
+
+  for it in play.incidents { numbers.extend([Int(it.tick), it.place.x, it.place.y]) }
+
+  for frame in play.frames {
+    for place in frame { numbers.extend([place.x, place.y]) }
+  }
+
+  numbers
+}
+
+// These are recorded from the first version too.
+test "every play but the seven that were replaced is exactly as it always was" {
+  set_time_limit(300s)
+  (level, recorded) = each(
+    (Level.schools, 9_961_370_862),
+    (Level.club, 608_525_582_806),
+    (Level.national, 988_737_686_798),
+  )
+  var checksum = 0
+  for number in 1..=last_play_number {
+    drill = Drill { level, number }
+    if replaced_plays.has(drill) { continue }
+    for it in numbers_of(Play(drill)) { checksum = (checksum * 48_271 + it) % 1_000_000_000_039 }
+  }
+
+  expect checksum == recorded
 }
