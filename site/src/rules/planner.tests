@@ -1,4 +1,6 @@
-import ./attempt
+import ../helpers { replaced_plays }
+import ./attempt { Attempt }
+import ./controls { Controls }
 import ./court { Point }
 import ./drill { Drill, Level, last_play_number }
 import ./players { defender, everyone }
@@ -37,6 +39,24 @@ test "every play that the page offers can be planned, and its route sees all tha
   claim can_be_planned(attack)
   expect count_seen(attack.incidents, best_route(attack, attempt.start))
     == most_that_can_be_seen(attack, attempt.start.spot)
+}
+
+test "in each replaced play, the suggested route sees every incident, and so can the trainee" {
+  attack = Play(each(replaced_plays))
+  var idle = Attempt()
+  idle.advance(attack, Controls(), F64(attack.last_tick()))
+  best = suggest(attack, idle.run) else idle.run
+  expect count_seen(attack.incidents, best) == attack.drill.level.fouls
+
+  // For each incident in turn, she presses the map to run where that route does, and to look there.
+  var trainee = Attempt(), wishes = Controls()
+  for incident in attack.incidents {
+    wishes.point_at(best.at(incident.tick).place())
+    wishes.point_at(incident.place)
+    trainee.advance(attack, wishes, F64(incident.tick) - trainee.time)
+  }
+
+  expect count_seen(attack.incidents, trainee.run) == attack.drill.level.fouls
 }
 
 test "a route is suggested only if it sees more" {

@@ -41,10 +41,10 @@ test "a whistle after the end changes nothing, and Next play moves on by one" {
   expect tab.value("Play number") == "13" and tab.is_focused("Start the play")
 }
 
-test "the debrief doesn't promise every incident in a play where no route sees them all" {
+test "the suggested route sees every incident of Schools 741" {
   set_time_limit(180s)
   expect debrief_of_play(741, []).texts(css(".debrief hgroup p"))
-    == ["The suggested route sees 3, at your own running speed."]
+    == ["The suggested route sees 4, at your own running speed."]
 }
 
 test "a whistle for a fair challenge is a wrong guess, and isn't put down to the foul before it" {
