@@ -33,12 +33,12 @@ test "no legal route sees more than the planned one" (drill: Drill, start: Stanc
     == most_that_can_be_seen(attack, start.spot)
 }
 
-test "every play that the page offers can be planned, and its route sees all that can be seen" {
+test "every play that the page offers can be planned, and its route sees every incident" {
   set_time_limit(300s)
   attack = Play(Drill { level: each(Level.all), number: each(1..=last_play_number) })
   claim can_be_planned(attack)
-  expect count_seen(attack.incidents, best_route(attack, attempt.start))
-    == most_that_can_be_seen(attack, attempt.start.spot)
+  expect most_that_can_be_seen(attack, attempt.start.spot) == attack.incidents.size
+  expect count_seen(attack.incidents, best_route(attack, attempt.start)) == attack.incidents.size
 }
 
 test "in each replaced play, the suggested route sees every incident, and so can the trainee" {

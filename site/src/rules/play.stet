@@ -1,10 +1,11 @@
 // A whole attack, worked out before the trainee sees any of it.
+import ./attempt
 import ./court { Point, distance }
 import ./drill { Drill }
 import ./heading { direction_of }
 import ./movement
 import ./players { Player }
-import ./route { Stance }
+import ./route { Route, Stance }
 import ./script { Challenge, Foul, Script }
 import ./sight { Sight }
 
@@ -19,6 +20,12 @@ pub data Play { drill: Drill, plan: Script, frames: List<List<Point>>, incidents
 pub fn Play.new(drill: Drill) -> Play {
   claim result.drill == drill
   claim every incident in result.incidents { is_true_to(incident, result.frames) }
+
+  // Nobody is marked down for what she couldn't have got to see.
+  claim any run: Route {
+    run.stances[0] == attempt.start
+      and every incident in result.incidents { incident.is_visible_from(run.at(incident.tick)) }
+  }
 
   var draft = 0
   loop {
