@@ -16,16 +16,15 @@ Chromium.
 
 The brief doesn't settle these, and no umpire has checked the model below.
 
-1. **Is an incident that no route could see poor position?** It's marked so now. The fourth in
-   Schools 741 can't be seen from anywhere, and no route sees every incident in Club 259, 266 or 457,
-   or National 482, 513 or 608. Those could go unmarked, or the seven plays could be replaced.
-2. **Is one moment enough to judge sight by?** A foul is acted for over half a second. For a trainee
+1. **Is one moment enough to judge sight by?** A foul is acted for over half a second. For a trainee
    who stands still, one blocked foul in 45 is in the clear a quarter of a second later, and a whistle
    for it is still a guess.
 
 ## Using it
 
 Choose a level and a play number. The same two always give the same play, so a class can share one.
+Seven plays differ from the first version's, in which no route saw every incident: Schools 741,
+Club 259, 266 and 457, and National 482, 513 and 608.
 
 | To | Press |
 |-|-|
@@ -104,6 +103,13 @@ values and draws their answers is only tested, by reading it back. A tick is a t
   where you did. That it sees more than you did is checked on every call, or nothing is suggested.
 - Only tested: that your controls can reach that running speed, and that the route on the map goes
   round the corner.
+
+**In every play, some route that the trainee may run sees every incident.**
+
+- Checked on every call: a play is offered only if a Route from the start sees all its incidents,
+  and otherwise it's drafted again. That no play gets past this check is proved.
+- Tested on all 2,997 plays: that a draft is found, and that a slow search agrees. A checksum keeps
+  the 2,990 as they were in the first version, and the other seven are run with the trainee's controls.
 
 **"No route would have seen more" is true when it's said.**
 

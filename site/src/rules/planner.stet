@@ -44,6 +44,17 @@ pub fn suggest(attack: Play, run: Route) -> Route? {
   if count_seen(attack.incidents, best) > count_seen(attack.incidents, run) { best } else { none }
 }
 
+pub fn can_see_everything(attack: Play, start: Stance) -> Bool {
+  claim if result {
+    any run: Route {
+      run.stances[0] == start
+        and every incident in attack.incidents { incident.is_visible_from(run.at(incident.tick)) }
+    }
+  }
+
+  count_seen(attack.incidents, best_route(attack, start)) == attack.incidents.size
+}
+
 // No route that starts from the same spot sees more, however it runs and turns.
 spec fn sees_the_most(run: Route, incidents: [Incident]) -> Bool {
   every rival: Route {

@@ -4,6 +4,7 @@ import ./court { Point, distance }
 import ./drill { Drill }
 import ./heading { direction_of }
 import ./movement
+import ./planner
 import ./players { Player }
 import ./route { Route, Stance }
 import ./script { Challenge, Foul, Script }
@@ -16,7 +17,7 @@ pub data Play { drill: Drill, plan: Script, frames: List<List<Point>>, incidents
 
 // Now and then a defender gets stuck in traffic, and a challenge doesn't come off as it was
 // written. That draft is dropped, so that a trainee is never marked on a foul that didn't look like
-// one.
+// one. So is a draft in which no route sees every incident.
 pub fn Play.new(drill: Drill) -> Play {
   claim result.drill == drill
   claim every incident in result.incidents { is_true_to(incident, result.frames) }
@@ -34,7 +35,8 @@ pub fn Play.new(drill: Drill) -> Play {
     if plan.challenges.all(challenge => came_off(challenge, frames[challenge.tick])) {
       fouls = plan.challenges.filter(challenge => not challenge.is_fair)
       incidents = fouls.map(challenge => incident_of(challenge, frames[challenge.tick]))
-      return Play { drill, plan, frames, incidents }
+      attack = Play { drill, plan, frames, incidents }
+      if planner.can_see_everything(attack, attempt.start) { return attack }
     }
 
     draft += 1

@@ -98,7 +98,13 @@ fn numbers_of(play: Play) -> List<Int> {
   numbers
 }
 
-// These are recorded from the first version too.
+// The replacements are shared by number too.
+test "a replaced play stays as it was replaced" {
+  last_incidents = replaced_plays.map(drill => Play(drill).incidents[drill.level.fouls - 1].tick)
+  expect last_incidents == [480, 502, 508, 506, 651, 608, 571]
+}
+
+// These checksums are recorded from the first version.
 test "every play but the seven that were replaced is exactly as it always was" {
   set_time_limit(300s)
   (level, recorded) = each(
