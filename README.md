@@ -6,7 +6,7 @@ sightline to each incident, sorts what went wrong into poor position, slow react
 and replays a route that would have seen more.
 
     stet run --watch    # serves the page, and prints its address
-    stet test
+    stet test --scripts # the scripts in test/ need Python 3 and Chromium
     stet prove
 
 It's written in Stet, whose pages are experimental. It has no server, and has only been tried in
@@ -124,19 +124,21 @@ values and draws their answers is only tested, by reading it back. A tick is a t
 - Proved: a player is marked hidden exactly when she's out of view or behind another at that tick,
   unless she's in a visible incident of the last 0.6 s. A flash is only ever on a visible incident.
   The step that's worked out for a frame is at most two ticks, however long the browser stalls.
-- Only tested: that a flash appears at all, and that the play moves by that step. No test can see how
-  faint a hidden player is, so one only checks that the style sheets have the rule.
+- Only tested: that a flash appears at all, and that the play moves by that step. The fading itself is
+  tested at one moment of one play, in the umpire's view, on the map and in the debrief. That reads
+  the opacity that Chromium works out for each player, and stops short of the pixels.
 
 Nobody offside and no stepping with the ball are tested on all 2,997 plays. The ball, the poses, the
 controls, the advice, the drawings and the sizes of screen are tested on samples. Pausing is tested when
-the tab is hidden. Pausing when the window loses focus, and how faint a hidden player is, were only
+the tab is hidden. Pausing when the window loses focus was only
 tried by hand. The scenery was only looked at, and the whistle's sound was measured but not listened to.
 
 ## The code
 
 In site/src, rules/ has the model and its claims, with no vars or views. drawing/ has the map, the
 umpire's view and the chart, screens/ puts those together, and session.stet holds the state. The
-longer proofs are in the files named *_lemmas.stet, and proofs/ keeps the prover's slower finds.
+longer proofs are in the files named *_lemmas.stet, and proofs/ keeps the prover's slower finds. The
+scripts in test/ drive the built page in Chromium, for what a page test can't observe.
 
 It uses Stet's look, icons, data_table, zoomable, tabs, dialog and shortcuts. Running and turning
 don't use shortcuts, which has no way to hear a key being let go, and its help sheet would have left

@@ -107,7 +107,7 @@ test "the ball fades only when it's outside the view" {
 const map_styles: [u8] = embed "court_map.css"
 const athlete_styles: [u8] = embed "athlete.css"
 
-// A page test can't read opacity, so it only sees that a hidden player has the class.
+// A page test only sees that a hidden player has the class. test/fading.py reads her opacity.
 test "the style sheets fade a hidden player" {
   expect map_styles.contains("\n.hidden \{ opacity: 0; }")
   expect athlete_styles.contains("\n.hidden \{ opacity: 0.25; }")
