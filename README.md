@@ -129,9 +129,11 @@ values and draws their answers is only tested, by reading it back. A tick is a t
   the opacity that Chromium works out for each player, and stops short of the pixels.
 
 Nobody offside and no stepping with the ball are tested on all 2,997 plays. The ball, the poses, the
-controls, the advice, the drawings and the sizes of screen are tested on samples. Pausing is tested when
-the tab is hidden. Pausing when the window loses focus was only
-tried by hand. The scenery was only looked at, and the whistle's sound was measured but not listened to.
+controls, the advice, the drawings and the sizes of screen are tested on samples. The scenery was
+only looked at, and the whistle's sound was measured but not listened to.
+
+Pausing is tested when the tab is hidden, and when the window loses focus but stays on screen. A
+headless Chromium has no desktop, so the focus goes to a frame in the page, and not to another program.
 
 ## The code
 

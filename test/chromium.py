@@ -65,6 +65,9 @@ class Tab:
         self.evaluate(f"document.querySelector({json.dumps(selector)}).click()")
         self.run_for(0)
 
+    def key_down(self, key, code):
+        self.call("Input.dispatchKeyEvent", type="keyDown", key=key, code=code)
+
     def run_for(self, milliseconds):
         """Moves the clock on by a tenth of a second a frame, which is the most that a play takes."""
         self.evaluate(f"""(async () => {{
