@@ -130,10 +130,14 @@ values and draws their answers is only tested, by reading it back. A tick is a t
 
 Nobody offside and no stepping with the ball are tested on all 2,997 plays. The ball, the poses, the
 controls, the advice, the drawings and the sizes of screen are tested on samples. The scenery was
-only looked at, and the whistle's sound was measured but not listened to.
+only looked at.
 
 Pausing is tested when the tab is hidden, and when the window loses focus but stays on screen. A
 headless Chromium has no desktop, so the focus goes to a frame in the page, and not to another program.
+
+That a whistle sounds with Sound on, and not with it off, is tested on the samples that Chromium
+renders from the page's audio. That stops short of a speaker, and of the browser's leave to play
+sound. Nobody has listened to it.
 
 ## The code
 

@@ -68,6 +68,9 @@ class Tab:
     def key_down(self, key, code):
         self.call("Input.dispatchKeyEvent", type="keyDown", key=key, code=code)
 
+    def key_up(self, key, code):
+        self.call("Input.dispatchKeyEvent", type="keyUp", key=key, code=code)
+
     def run_for(self, milliseconds):
         """Moves the clock on by a tenth of a second a frame, which is the most that a play takes."""
         self.evaluate(f"""(async () => {{
