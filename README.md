@@ -12,14 +12,6 @@ and replays a route that would have seen more.
 It's written in Stet, whose pages are experimental. It has no server, and has only been tried in
 Chromium.
 
-## Questions for the owner
-
-The brief doesn't settle these, and no umpire has checked the model below.
-
-1. **Is one moment enough to judge sight by?** A foul is acted for over half a second. For a trainee
-   who stands still, one blocked foul in 45 is in the clear a quarter of a second later, and a whistle
-   for it is still a guess.
-
 ## Using it
 
 Choose a level and a play number. The same two always give the same play, so a class can share one.
@@ -41,13 +33,14 @@ debriefs.
 
 ## The model
 
-The brief left these open.
+The brief left these to be decided, and no umpire has checked them.
 
 - You run a track a metre outside the lines, from just short of halfway round to the post. You run
   at 4 m/s with no time to speed up, and turn at up to 180° a second, or 100° with a turning key or
   button. Your view is 90° wide.
 - An incident is a contact or an obstruction. It's judged at one moment, at the middle of the gap
-  between its two players.
+  between its two players, though it's acted for over half a second. So a whistle for a foul that was
+  blocked at that moment is a guess, even if the foul came into the clear just after.
 - Sight is worked out from above. Each player is a disc 50 cm wide, and the two in an incident can
   hide it too. The ball and the post hide nothing.
 - A foul waits for its whistle for three seconds, or until the moment of the next fair challenge,
