@@ -11,12 +11,6 @@ claim ticks_per_second == 20 and prompt_limit == 20 and answer_limit == 60
 // Both are indexes, into the whistles and into the incidents.
 pub data Answer { whistle: Size, incident: Size }
 
-// An incident waits for three seconds, or until the moment of the next fair challenge.
-fn is_in_time(blown: Size, happened: Size, fair_challenges: [Size]) -> Bool {
-  happened <= blown <= happened + answer_limit
-    and not fair_challenges.any(challenge => happened < challenge <= blown)
-}
-
 // Each whistle in turn takes the last incident in the list that's still open to it.
 pub fn match_whistles(
   whistles: [Size],
@@ -26,7 +20,7 @@ pub fn match_whistles(
   claim every answer in result {
     answer.whistle < whistles.size
       and answer.incident < incidents.size
-      and is_in_time(whistles[answer.whistle], incidents[answer.incident], fair_challenges)
+      and may_answer(whistles[answer.whistle], incidents[answer.incident], fair_challenges)
   }
 
   // No whistle is used twice, and no incident is answered twice.
@@ -54,6 +48,13 @@ pub fn match_whistles(
   answers
 }
 
+// An incident waits for three seconds, or until the moment of the next fair challenge.
+spec fn may_answer(blown: Size, happened: Size, fair_challenges: [Size]) -> Bool {
+  0 <= blown - happened <= answer_limit and every challenge in fair_challenges {
+    if challenge > happened { blown < challenge }
+  }
+}
+
 pub spec fn are_one_to_one(answers: [Answer]) -> Bool {
   every later in 0..answers.size {
     every earlier in 0..later {
@@ -73,7 +74,7 @@ spec fn is_settled(
   require 0 <= whistle < whistles.size
 
   (any answer in answers { answer.whistle == whistle }) or every incident, happened in incidents {
-    if is_in_time(whistles[whistle], happened, fair_challenges) {
+    if may_answer(whistles[whistle], happened, fair_challenges) {
       any answer in answers { answer.incident == incident }
     }
   }
@@ -88,7 +89,7 @@ spec fn is_the_latest(
 ) -> Bool {
   blown = whistles.get(answer.whistle) else return false
   every later, happened in incidents {
-    if later > answer.incident and is_in_time(blown, happened, fair_challenges) {
+    if later > answer.incident and may_answer(blown, happened, fair_challenges) {
       any other in answers { other.incident == later and other.whistle < answer.whistle }
     }
   }
@@ -101,8 +102,9 @@ fn last_open_incident(
   answers: [Answer],
 ) -> Size? {
   for incident, happened in reverse incidents {
-    is_unanswered = answers.all(answer => answer.incident != incident)
-    if is_unanswered and is_in_time(blown, happened, fair_challenges) { return incident }
+    is_in_time = happened <= blown <= happened + answer_limit
+      and not fair_challenges.any(challenge => happened < challenge <= blown)
+    if is_in_time and answers.all(answer => answer.incident != incident) { return incident }
   }
 
   none
