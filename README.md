@@ -27,9 +27,29 @@ Club 259, 266 and 457, and National 482, 513 and 608.
 | Pause | P |
 
 Each has a button too, for touch screens. A play fits the screen without scrolling, down to 320 × 460
-or 568 × 280. A double tap that starts a play is one tap, and the debrief ignores taps for its first
-half second. The browser keeps a logbook of your last 50 plays, with their totals but not their
-debriefs.
+or 568 × 280, and at 760 × 360 your view is at least 500 px wide. A double tap that starts a play is
+one tap, and the debrief ignores taps for its first half second. The browser keeps a logbook of your
+last 50 plays, with their totals but not their debriefs.
+
+## Keeping up with play
+
+- **The guide** is a marker on your track, and hides nobody. It starts where you do, and watches the
+  ball as your eyes do. Each twentieth of a second it takes a 20 cm step toward its target, which goes
+  by where the ball was as the step began, to the nearest centimetre. While the ball is in or over the
+  goal circle, line included, the target is 2 m past the track's corner. Otherwise it's the place on
+  the sideline most nearly level with the ball, and a tie goes toward the goal.
+- **Show the guide** is a switch on the first screen and the debrief. It's off whenever the page is
+  loaded, applies from the next play that you start, and can't change during one. With it on, the map
+  shows the guide and 3 m of track on each side, and outside that your view says which way to run.
+  Left and right are those of the Run buttons, whichever way you face.
+- **Kept up** is the share of a play in which you were at most 3 m from the guide along the track,
+  shown or not. It counts every twentieth of a second, the first and last included, and is rounded down.
+- **The debrief** gives Kept up and charts the guide's route. For each incident that you couldn't see,
+  it says whether the guide saw it, and from where. Poor position counts those, unless it's 0.
+- **The suggested route** sees every incident and prefers a wide view to a sliver. It keeps up for at
+  least 65% of every play, and 90% on average at each level.
+- **A logbook entry** has its Kept up, and says whether the guide was shown. One from before the guide
+  has a dash, and counts as unguided. The sentence above the table counts only unguided plays.
 
 ## The model
 
