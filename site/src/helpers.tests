@@ -1,5 +1,9 @@
 import test_tabs { BrowserTab, css, open_tab, wait }
+import ./rules/attempt { Attempt }
+import ./rules/controls { Controls }
 import ./rules/drill { Drill }
+import ./rules/play { Play }
+import ./rules/route { Route }
 
 // Ten frames a second is the fewest at which play keeps to the clock.
 pub fn open_page() -> BrowserTab {
@@ -52,6 +56,13 @@ pub fn debrief_of_play(number: Int, whistles: [Duration]) -> BrowserTab {
   tab.click("Start the play")
   finish_play(tab, whistles)
   tab
+}
+
+// The route of a trainee who never runs or turns, and so watches the ball from halfway.
+pub fn idle_run(attack: Play) -> Route {
+  var idle = Attempt()
+  idle.advance(attack, Controls(), F64(attack.last_tick()))
+  idle.run
 }
 
 // The seven plays that were replaced, because no route saw every incident in them.

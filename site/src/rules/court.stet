@@ -20,6 +20,10 @@ pub const goal_post = Point { x: length, y: width / 2 }
 // The lines are part of the court.
 pub fn Point.is_on_court(self) -> Bool { 0 <= @x <= length and 0 <= @y <= width }
 
+pub fn Point.is_in_goal_circle(self) -> Bool {
+  @is_on_court() and distance_squared(self, goal_post) <= goal_circle_radius * goal_circle_radius
+}
+
 pub fn distance_squared(a: Point, b: Point) -> Int {
   (a.x - b.x) * (a.x - b.x) + (a.y - b.y) * (a.y - b.y)
 }

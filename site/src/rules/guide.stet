@@ -1,0 +1,58 @@
+// The guide is a marker that keeps level with play. Unlike the suggested route it has no hindsight,
+// so it shows a habit that a trainee can take to a match.
+import ./attempt
+import ./ball { ball_at }
+import ./court { Point, Spot, corner_spot, distance_squared, place_of, spot_spacing }
+import ./heading { heading_to }
+import ./play { Play }
+import ./route { Route, Stance }
+
+const goal_line_spot = corner_spot + 200 / spot_spacing
+
+pub fn route_for(attack: Play) -> Route {
+  claim result.stances[0] == attempt.start and result.stances.size == attack.frames.size
+  claim every tick in 1..result.stances.size {
+    result.stances[tick] == step(result.stances[tick - 1], ball_place(attack, tick - 1))
+  }
+
+  var run = Route(attempt.start)
+  for tick in 0..attack.last_tick() {
+    run.step_toward(goal(run.latest(), ball_at(attack, F64(tick)).place.rounded()))
+  }
+
+  run
+}
+
+fn goal(from: Stance, ball: Point) -> Stance {
+  Stance { spot: target(ball), heading: heading_to(from.place(), ball) }
+}
+
+fn target(ball: Point) -> Spot {
+  claim if ball.x <= 3050 and distance_squared(ball, Point { x: 3050, y: 762 }) <= 490 * 490 {
+    place_of(result) == Point { x: 3150, y: 1625 - 200 }
+  } else {
+    // No place on the sideline is more nearly level, and none as near is closer to the goal.
+    place_of(result).y == 1625 and every other in 0..=corner_spot {
+      (ours, theirs) = ((place_of(result).x - ball.x).abs(), (place_of(other).x - ball.x).abs())
+      ours < theirs or (ours == theirs and other <= result)
+    }
+  }
+
+  if ball.is_in_goal_circle() { return goal_line_spot }
+  (ball.x - place_of(0).x + spot_spacing / 2).floor_div(spot_spacing).clamp(0, corner_spot)
+}
+
+spec fn ball_place(attack: Play, tick: Int) -> Point { ball_at(attack, F64(tick)).place.rounded() }
+
+spec fn step(from: Stance, ball: Point) -> Stance {
+  from.toward(Stance { spot: target(ball), heading: heading_to(from.place(), ball) })
+}
+
+// In two plays whose ball has been in the same places so far, the guide stands and faces alike.
+pub proof fn has_no_hindsight(one: Play, other: Play, now: Size) {
+  require now < one.frames.size and now < other.frames.size
+  require every tick in 0..now { ball_place(one, tick) == ball_place(other, tick) }
+  claim route_for(one).at(now) == route_for(other).at(now)
+
+  if now > 0 { has_no_hindsight(one, other, now - 1) }
+}
