@@ -10,6 +10,7 @@
   --seen: #8df08a;
   --unseen: #ff8577;
   --suggested: #5fe3f2;
+  --guide: #ff5fd2;
 }
 
 .gold { --kit: #fed100; }

@@ -5,6 +5,7 @@ import ./rules/attempt { Attempt }
 import ./rules/controls { Controls, Move }
 import ./rules/court { Point }
 import ./rules/drill { Drill }
+import ./rules/guide
 import ./rules/logbook { Logbook }
 import ./rules/play { Play }
 import ./rules/review { Review }
@@ -20,6 +21,7 @@ pub var trainee = Attempt()
 pub var wishes = Controls()
 
 pub live attack = Play(@chosen)
+pub live guide_run = guide.route_for(@attack)
 
 pub fn set_up(next: Drill) {
   @chosen = next

@@ -19,6 +19,10 @@ h3 { margin-top: 1rem; font-size: 1.15rem; }
 .tally dd { margin: 0; font-size: 0.8rem; }
 .tally .total { grid-area: 1 / 1 / 3; color: var(--lesson); font-size: 2.1rem; font-weight: 700; line-height: 1.2; }
 
+.kept-up { display: flex; flex-wrap: wrap; gap: 0.1rem 1.25rem; align-items: baseline; max-width: none; }
+.kept-up b { font-size: 1.1rem; }
+.kept-up .suggested { color: var(--suggested); }
+
 @media (max-width: 50rem) {
   .tally { grid-template-columns: 1fr 1fr; }
 }

@@ -1,5 +1,6 @@
 // The screen after a play.
 import icons { Icon }
+import ../rules/keeping_up { kept_up }
 import ../rules/planner
 import ../rules/play { Play }
 import ../rules/review { Lesson, Review }
@@ -15,7 +16,7 @@ table meaning(lesson: Lesson) -> Str {
   :guess    => "Whistled without seeing a foul"
 }
 
-pub view Debrief(attack: Play, run: Route, whistles: [Size]) {
+pub view Debrief(attack: Play, run: Route, guide: Route, whistles: [Size]) {
   live marked = Review(attack, run, whistles)
   live better = planner.suggest(attack, run)
 
@@ -56,7 +57,14 @@ pub view Debrief(attack: Play, run: Route, whistles: [Size]) {
         "A lucky guess counts under both Poor position and Guesses, since you whistled for a foul that you couldn't see."
       </p>
     }
-    <Study attack={attack} run={run} better={@better} marked={@marked}/>
+    <p class="kept-up">
+      <b>"Kept up: {kept_up(run, guide)}%"</b>
+      if @better is some(better) {
+        <b class="suggested">"Suggested route: {kept_up(better, guide)}%"</b>
+      }
+      <small class="muted">"The share of the play spent within 3 m of the guide"</small>
+    </p>
+    <Study attack={attack} run={run} guide={guide} better={@better} marked={@marked}/>
     <h3>"Every incident and whistle"</h3>
     <CallsTable attack={attack} marked={@marked}/>
   </div>

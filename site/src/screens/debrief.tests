@@ -1,5 +1,7 @@
 import test_tabs { css, role }
-import ../helpers { debrief_of_play, debrief_of_play_12, finish_play, open_page }
+import ../helpers {
+  debrief_of_play, debrief_of_play_12, finish_play, numbers_in, open_page, start_play,
+}
 
 with test_tabs
 
@@ -12,6 +14,7 @@ test "the debrief tells poor position from slow reactions and guesses" {
   expect tab.is_visible("The suggested route sees 4, at your own running speed.")
   expect tab.texts(css(".tally dt")) == ["Good calls", "Poor position", "Slow reactions", "Guesses"]
   expect tab.texts(css(".tally .total")) == ["1", "2", "1", "3"]
+  expect tab.texts(css(".kept-up b:not(.suggested)")) == ["Kept up: 18%"]
   expect tab.texts(css(".calls tbody tr")) == [
     "No foul in the last three seconds 1.00 s – – Wrong guess",
     "1. Contact by Green GK on Gold GS 4.50 s Facing away – Out of view",
@@ -90,4 +93,32 @@ test "a lucky guess is poor position too, in the debrief and in the new logbook 
   tab.reload()
   expect tab.texts(css(".progress tbody tr"))
     == ["2 Schools 1 3 of 4 3 1 0 1", "1 Schools 1 3 of 4 3 0 0 1"]
+}
+
+test "the debrief gives Kept up, beside that of the suggested route that it charts" {
+  set_time_limit(180s)
+  tab = start_play()
+  finish_play(tab, [])
+  expect tab.texts(css(".tally .total")) == ["0", "1", "3", "0"]
+
+  // A line has an x and a y for each tick, and a spot is one unit high.
+  (guide, suggested) =
+    (numbers_in(tab, ".route.guide", "d"), numbers_in(tab, ".route.suggested", "d"))
+  var near = 0
+  for tick in 0..611 {
+    if (guide[2 * tick + 1] - suggested[2 * tick + 1]).abs() <= 15.0 { near += 1 }
+  }
+
+  expect tab.texts(css(".kept-up b")) == ["Kept up: 34%", "Suggested route: {100 * near / 611}%"]
+
+  // Spot 0 is at 152, so the guide goes from halfway to 2 m past the corner.
+  expect guide[..2] == [70.0, 143.0] and guide[2 * 610..] == [590.0, 52.0]
+}
+
+test "with no route to suggest, the debrief still has Kept up and the guide's route" {
+  set_time_limit(180s)
+  tab = debrief_of_play(20, [])
+  expect tab.is_visible("No route would have seen more.") and tab.count(css(".suggested")) == 0
+  expect tab.texts(css(".kept-up b")) == ["Kept up: 17%"]
+  expect numbers_in(tab, ".route.guide", "d").size == 2 * 611
 }

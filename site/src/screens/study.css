@@ -38,6 +38,7 @@ figcaption {
 .legend .unseen::before { background: var(--unseen); }
 .legend .own::before { background: #fff; }
 .legend .suggested::before { background: var(--suggested); }
+.legend .guide::before { height: 0.4rem; border-radius: 0.2rem; background: var(--guide); }
 .legend .stretch::before { height: 0.8rem; opacity: 0.5; }
 
 @media (max-width: 50rem) {

@@ -17,7 +17,7 @@ import ../rules/vector { Vector }
 
 const build_up_ticks = F64(3 * ticks_per_second)
 
-pub view Study(attack: Play, run: Route, better: Route?, marked: Review) {
+pub view Study(attack: Play, run: Route, guide: Route, better: Route?, marked: Review) {
   // The time is in ticks. It starts at the first incident that there's something to learn from.
   var time = time_of(attack, marked.findings.find_where(it => it.verdict() != :called) else 0)
   var replay_until: F64? = none
@@ -50,7 +50,7 @@ pub view Study(attack: Play, run: Route, better: Route?, marked: Review) {
   <div class="study">
     <div class="stack">
       <Overhead attack={attack} run={run} better={better} chosen={@chosen} time={@time}/>
-      <RouteChart attack={attack} run={run} better={better} time={@time}/>
+      <RouteChart attack={attack} run={run} guide={guide} better={better} time={@time}/>
     </div>
     <div class="stack">
       <Account
@@ -163,6 +163,7 @@ view Overhead(attack: Play, run: Route, better: Route?, chosen: Size, time: F64)
     <li class="unseen">"Not seen"</li>
     <li class="own">"You"</li>
     if better is not none { <li class="suggested">"Suggested route"</li> }
+    <li class="guide">"The guide, on the chart"</li>
     <li class="stretch">"Places with a clear view"</li>
   </ul>
 }
