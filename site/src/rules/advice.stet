@@ -51,6 +51,16 @@ fn remedy(incident: Incident, stance: Stance) -> Text {
   }
 }
 
+// This is empty for an incident that the trainee could see herself.
+pub fn about_guide(incident: Incident, stance: Stance, guide: Stance) -> Text {
+  if incident.sight_from(stance) == :clear { return "" }
+  if incident.sight_from(guide) != :clear { return "The guide didn't see that one either." }
+  match guide.spot - stance.spot {
+    0 => "The guide saw it, from where you stood, by watching the ball."
+    steps => "The guide saw it, from {metres(steps.abs() * spot_spacing)} to your {side(steps)} along the track."
+  }
+}
+
 fn side(amount: Int) -> Text {
   if amount < 0 { "left" } else { "right" }
 }

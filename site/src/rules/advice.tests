@@ -37,6 +37,16 @@ test "advice says which way to turn" {
     == "It was 70° to your right, outside your view. Turning would have been enough."
 }
 
+test "advice says where the guide saw an incident from, only if the trainee couldn't see it" {
+  (foul, turned_away) = (contact([]), Stance { ..umpire, heading: 90 })
+  expect about_guide(foul, umpire, turned_away) == "" and about_guide(foul, umpire, umpire) == ""
+  expect about_guide(foul, turned_away, turned_away) == "The guide didn't see that one either."
+  expect about_guide(foul, turned_away, Stance { ..umpire, spot: 33 })
+    == "The guide saw it, from 1.4 m to your left along the track."
+  expect about_guide(foul, turned_away, umpire)
+    == "The guide saw it, from where you stood, by watching the ball."
+}
+
 test "a stray whistle is explained by what was going on" {
   foul = Challenge { tick: 100, by: defender(:centre), foul: :contact, is_fair: false }
   plan = Script { beats: [], challenges: [foul, Challenge { ..foul, tick: 200, is_fair: true }] }

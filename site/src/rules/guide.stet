@@ -4,7 +4,8 @@ import ./attempt
 import ./ball { ball_at }
 import ./court { Point, Spot, corner_spot, distance_squared, place_of, spot_spacing }
 import ./heading { heading_to }
-import ./play { Play }
+import ./planner
+import ./play { Incident, Play }
 import ./route { Route, Stance }
 
 const goal_line_spot = corner_spot + 200 / spot_spacing
@@ -40,6 +41,16 @@ fn target(ball: Point) -> Spot {
 
   if ball.is_in_goal_circle() { return goal_line_spot }
   (ball.x - place_of(0).x + spot_spacing / 2).floor_div(spot_spacing).clamp(0, corner_spot)
+}
+
+// How many of the incidents under Poor position the guide saw. No whistle comes into it.
+pub fn seen_of_unseen(incidents: [Incident], run: Route, guide: Route) -> Size {
+  claim result == incidents.count(it => {
+    it.is_visible_from(guide.at(it.tick)) and not it.is_visible_from(run.at(it.tick))
+  })
+
+  unseen = incidents.filter(it => it.sight_from(run.at(it.tick)) != :clear)
+  planner.count_seen(unseen, guide)
 }
 
 spec fn ball_place(attack: Play, tick: Int) -> Point { ball_at(attack, F64(tick)).place.rounded() }

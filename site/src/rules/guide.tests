@@ -49,6 +49,13 @@ test "in Schools 1 the guide is blocked at 6.95 s, and is behind the goal line f
   expect run.stances[540..].all(stance => stance.place() == Point { x: 3150, y: 1425 })
 }
 
+test "in Schools 12 the guide has an open line to the foul at 4.50 s, but is watching the ball" {
+  attack = Play(Drill { level: :schools, number: 12 })
+  (foul, stance) = (attack.incidents[0], route_for(attack).at(90))
+  expect foul.tick == 90 and planner.clear_spots(foul)[stance.spot]
+  expect foul.sight_from(stance) == :out_of_view
+}
+
 test "over all the plays, the guide sees 63% of incidents, against 47% from halfway" {
   set_time_limit(300s)
   var incidents = 0, by_guide = 0, from_halfway = 0

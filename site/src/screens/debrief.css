@@ -17,6 +17,7 @@ h3 { margin-top: 1rem; font-size: 1.15rem; }
 }
 .tally dt { color: var(--foreground); font-weight: 600; }
 .tally dd { margin: 0; font-size: 0.8rem; }
+.tally .by-guide { grid-column: 2; color: var(--guide); }
 .tally .total { grid-area: 1 / 1 / 3; color: var(--lesson); font-size: 2.1rem; font-weight: 700; line-height: 1.2; }
 
 .kept-up { display: flex; flex-wrap: wrap; gap: 0.1rem 1.25rem; align-items: baseline; max-width: none; }

@@ -1,5 +1,6 @@
 // The screen after a play.
 import icons { Icon }
+import ../rules/guide { seen_of_unseen }
 import ../rules/keeping_up { kept_up }
 import ../rules/planner
 import ../rules/play { Play }
@@ -49,6 +50,11 @@ pub view Debrief(attack: Play, run: Route, guide: Route, whistles: [Size]) {
           <dt>{lesson.title}</dt>
           <dd class="total">{@marked.count(lesson)}</dd>
           <dd class="muted">{meaning(lesson)}</dd>
+          if lesson == :position and @marked.count(:position) > 0 {
+            <dd class="by-guide">
+              "The guide saw {seen_of_unseen(attack.incidents, run, guide)} of the {@marked.count(:position)}"
+            </dd>
+          }
         </div>
       }
     </dl>

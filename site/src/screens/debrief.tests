@@ -1,4 +1,4 @@
-import test_tabs { css, role }
+import test_tabs { BrowserTab, css, role }
 import ../helpers {
   debrief_of_play, debrief_of_play_12, finish_play, numbers_in, open_page, start_play,
 }
@@ -6,6 +6,17 @@ import ../helpers {
 with test_tabs
 
 const counted_twice = "A lucky guess counts under both Poor position and Guesses"
+
+// This is for a trainee who stood still, whether or not she whistled.
+fn expect_what_the_guide_saw_in_schools_1(tab: BrowserTab) {
+  expect tab.texts(css(".lesson-position .by-guide")) == ["The guide saw 1 of the 1"]
+  tab.click("Incident 3")
+  expect tab.texts(css(".clock")) == ["18.70 s"]
+  expect tab.has_text(
+    css(".account p"),
+    "The guide saw it, from 8.2 m to your right along the track.",
+  )
+}
 
 test "the debrief tells poor position from slow reactions and guesses" {
   set_time_limit(180s)
@@ -89,6 +100,7 @@ test "a lucky guess is poor position too, in the debrief and in the new logbook 
   expect tab.texts(css(".tally .total")) == ["3", "1", "0", "1"]
   expect tab.has_text(css(".debrief"), counted_twice)
   expect tab.has_text(css(".account p"), "It counts under both Poor position and Guesses.")
+  expect_what_the_guide_saw_in_schools_1(tab)
 
   tab.reload()
   expect tab.texts(css(".progress tbody tr"))
@@ -100,6 +112,7 @@ test "the debrief gives Kept up, beside that of the suggested route that it char
   tab = start_play()
   finish_play(tab, [])
   expect tab.texts(css(".tally .total")) == ["0", "1", "3", "0"]
+  expect_what_the_guide_saw_in_schools_1(tab)
 
   // A line has an x and a y for each tick, and a spot is one unit high.
   (guide, suggested) =
@@ -119,6 +132,28 @@ test "with no route to suggest, the debrief still has Kept up and the guide's ro
   set_time_limit(180s)
   tab = debrief_of_play(20, [])
   expect tab.is_visible("No route would have seen more.") and tab.count(css(".suggested")) == 0
-  expect tab.texts(css(".kept-up b")) == ["Kept up: 17%"]
+  expect tab.texts(css(".kept-up b")) == ["Kept up: 17%"] and tab.count(css(".by-guide")) == 0
   expect numbers_in(tab, ".route.guide", "d").size == 2 * 611
+}
+
+test "the debrief says which of the fouls that she couldn't see the guide saw, and from where" {
+  set_time_limit(180s)
+  tab = open_page()
+  tab.click("Club")
+  tab.click("Start the play")
+  finish_play(tab, [], length: 35s)
+  expect tab.texts(css(".by-guide")) == ["The guide saw 2 of the 3"]
+
+  var said = List<Text>()
+  for number in 1..=5 {
+    tab.click("Incident {number}")
+    (_, some(rest)) = tab.texts(css(".account p"))[0].cut_text("The guide ") else continue
+    said.push("{tab.texts(css(".clock"))[0]}: {rest.cut_text(". ").0}")
+  }
+
+  expect said == [
+    "8.50 s: saw it, from 3.0 m to your right along the track",
+    "13.55 s: didn't see that one either",
+    "29.85 s: saw it, from 18.2 m to your right along the track",
+  ]
 }

@@ -56,6 +56,7 @@ pub view Study(attack: Play, run: Route, guide: Route, better: Route?, marked: R
       <Account
         attack={attack}
         run={run}
+        guide={guide}
         marked={marked}
         chosen={@chosen}
         on.choose={show(time_of(attack, value))}
@@ -102,10 +103,22 @@ fn indexes_of(attack: Play) -> List<Size> {
   List.filled_by(attack.incidents.size, index => Size(index))
 }
 
-view Account(attack: Play, run: Route, marked: Review, chosen: Size, on.choose: Size) {
+view Account(
+  attack: Play,
+  run: Route,
+  guide: Route,
+  marked: Review,
+  chosen: Size,
+  on.choose: Size,
+) {
   live incident = attack.incidents[chosen]
   live finding = marked.findings[chosen]
   live verdict = @finding.verdict()
+  live sentences = [
+    advice.about_sight(@incident, run.at(@incident.tick)),
+    advice.about_guide(@incident, run.at(@incident.tick), guide.at(@incident.tick)),
+    advice.about_whistle(@incident, @finding, marked.strays),
+  ]
 
   <tabs.Tabs
     id="incidents"
@@ -126,9 +139,7 @@ view Account(attack: Play, run: Route, marked: Review, chosen: Size, on.choose: 
       <span class="verdict lesson-{@verdict.lesson.name}">"{@verdict.title}. "</span>
       {advice.what_happened(@incident)}
     </h3>
-    <p>
-      "{advice.about_sight(@incident, run.at(@incident.tick))} {advice.about_whistle(@incident, @finding, marked.strays)}"
-    </p>
+    <p>{@sentences.filter(it => not it.is_empty()).join(" ")}</p>
   </tabs.Panel>
 }
 

@@ -13,6 +13,7 @@ test "each incident has its sightline, and an account of what went wrong" {
   expect tab.texts(css(".pin")) == ["1", "2", "3", "4"]
     and tab.texts(css(".pin.clear")) == ["2", "3"]
   expect tab.has_text(role(:tabpanel), "It was 46° to your right, outside your view.")
+  expect tab.has_text(role(:tabpanel), "The guide didn't see that one either.")
   expect numbers_in(tab, "{own} .lost", "d") == [1530.0, 1625.0, 2745.0, 705.0]
   expect tab.texts(css("figcaption")) == ["Your view", "From the suggested route, close up"]
 
