@@ -21,9 +21,13 @@ def faded(tab, selector):
 in_view = ["Green C", "Green GD"]
 hidden = in_view + ["Gold GK", "Green GS"]
 
-with open_page() as tab:
+
+def check_fading(tab, is_guided):
+    if is_guided:
+        tab.click("[role=switch]")
     tab.click("button.start")
     tab.run_for(18_700)
+    expect_equal(tab.evaluate("document.querySelector('.cue') != null"), is_guided)
     expect_equal(faded(tab, ".athlete"), dict.fromkeys(in_view, 0.25))
     expect_equal(faded(tab, ".map .player"), dict.fromkeys(hidden, 0))
 
@@ -33,3 +37,8 @@ with open_page() as tab:
     expect_equal(tab.evaluate("document.querySelector('.clock').textContent"), "18.70 s")
     expect_equal(faded(tab, "figure:not(.suggested) .athlete"), dict.fromkeys(in_view, 0.25))
     expect_equal(faded(tab, ".map .player"), dict.fromkeys(hidden, 0.5))
+
+
+for is_guided in [False, True]:
+    with open_page() as tab:
+        check_fading(tab, is_guided)

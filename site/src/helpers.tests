@@ -18,6 +18,13 @@ pub fn start_play() -> BrowserTab {
   tab
 }
 
+pub fn start_guided_play() -> BrowserTab {
+  tab = open_page()
+  tab.click("Show the guide")
+  tab.click("Start the play")
+  tab
+}
+
 // Where the map draws the trainee: x, y and the heading.
 pub fn umpire_on_map(tab: BrowserTab) -> (F64, F64, F64) {
   [x, y, heading] = numbers_in(tab, ".umpire:not(.suggested)", "transform") else panic("no umpire")

@@ -19,9 +19,18 @@ pub var phase = Phase.ready
 pub var chosen = @book.value.next_drill()
 pub var trainee = Attempt()
 pub var wishes = Controls()
+pub var wants_guide = false
 
 pub live attack = Play(@chosen)
 pub live guide_run = guide.route_for(@attack)
+
+live is_under_way = @phase == :running or @phase == :paused
+pub live shows_guide = @wants_guide and @is_under_way
+
+// A play is guided from start to finish, or not at all.
+pub fn choose_guide(is_wanted: Bool) {
+  if not @is_under_way { @wants_guide = is_wanted }
+}
 
 pub fn set_up(next: Drill) {
   @chosen = next

@@ -12,8 +12,9 @@ const post = Vector.at(court.goal_post)
 
 type Thing = player(index: Size) | ball | goal
 
-// `ringed` is a place to draw a ring round, at chest height, even if it's hidden.
-pub view EyeView(shown: Scene, lens: Camera, ringed: Vector? = none, ...svg) {
+// `ringed` is a place to draw a ring round, at chest height, even if it's hidden. The children go
+// behind the players, and so never cover one.
+pub view EyeView(shown: Scene, lens: Camera, ringed: Vector? = none, children: view(), ...svg) {
   <svg
     class="eye-view"
     viewBox="0 0 {picture_width} {picture_height}"
@@ -22,6 +23,7 @@ pub view EyeView(shown: Scene, lens: Camera, ringed: Vector? = none, ...svg) {
     ...
   >
     <Ground lens={lens}/>
+    children()
     for thing in far_to_near(shown, lens) key thing {
       match thing {
         :player(index) => <Athlete figure={shown.figures[index]} lens={lens}/>

@@ -18,6 +18,25 @@ pub fn is_keeping_up(spot: Spot, guide: Spot) -> Bool {
   (guide - spot).abs() <= leeway
 }
 
+// These are the left and right of an umpire who faces the court, as they are on her buttons.
+pub type Way = left | right
+
+pub fn way_to_run(spot: Spot, guide: Spot) -> Way? {
+  claim (result is none) == (track_distance(spot, guide) <= 300)
+
+  // Doing as she's told always takes her nearer.
+  claim if result == :left {
+    track_distance(spot - 1, guide) < track_distance(spot, guide)
+  }
+
+  claim if result == :right {
+    track_distance(spot + 1, guide) < track_distance(spot, guide)
+  }
+
+  if is_keeping_up(spot, guide) { return none }
+  if guide < spot { :left } else { :right }
+}
+
 // The guide's route has a stance for each moment of the play, the first and last included.
 pub fn kept_up(run: Route, guide: Route) -> Percent {
   spec moments = guide.stances.size

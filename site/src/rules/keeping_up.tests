@@ -20,6 +20,11 @@ test "three metres to either side is keeping up, and they're measured round the 
   expect not is_keeping_up(corner_spot - 8, corner_spot + 8)
 }
 
+test "she's told to run toward the guide, once it's over three metres away" {
+  expect [24, 25, 55, 56].map(spot => way_to_run(40, spot))
+    == [some(Way.left), none, none, some(Way.right)]
+}
+
 test "the first and last moments count, and the share is rounded down" {
   expect kept_up(route_through([0, 0, 0]), route_through([15, 16, 15])) == 66
   expect kept_up(route_through([0, 0, 0]), route_through([16, 15, 16])) == 33

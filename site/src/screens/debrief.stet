@@ -8,6 +8,7 @@ import ../rules/review { Lesson, Review }
 import ../rules/route { Route }
 import ../session
 import ./calls_table { CallsTable }
+import ./guide_switch { GuideSwitch }
 import ./study { Study }
 
 table meaning(lesson: Lesson) -> Str {
@@ -37,6 +38,7 @@ pub view Debrief(attack: Play, run: Route, guide: Route, whistles: [Size]) {
           }
         </p>
       </hgroup>
+      <GuideSwitch/>
       <button on.click={session.start(attack.drill)}>
         <Icon name={icons.rotate_ccw}/>"Try it again"
       </button>

@@ -27,6 +27,17 @@ pub view Help(on.close) {
         "with nobody in the way. If you're in line with the pair, the nearer one hides it. Keep level with "
         "play, and look between them."
       </p>
+      <h3>"Keeping up"</h3>
+      <p>
+        "The guide shows a habit that you can take to a match. It watches the ball, and runs the sideline to "
+        "stay level with it. While the ball is in the goal circle, it goes 2 m past the corner, behind the "
+        "goal line. Turn on Show the guide to practise with it. Shown or not, Kept up is the share of a play "
+        "that you spend within 3 m of it."
+      </p>
+      <p>
+        "The guide sees 63% of fouls, against 47% from halfway. So keeping up isn't enough: when a player is "
+        "in the way, you must still step aside to open a gap."
+      </p>
       <button class="primary" on.click={on.close()}>"Got it"</button>
     </div>
   </dialog.Dialog>

@@ -2,6 +2,7 @@
 import icons { Icon }
 import ../rules/drill { Drill, Level, PlayNumber }
 import ../session
+import ./guide_switch { GuideSwitch }
 
 table promise(level: Level) -> Str {
   :schools  => "Steady passing. A foul that you can see flashes."
@@ -61,6 +62,7 @@ pub view Chooser() {
     } else {
       <small class="muted">"A class can all umpire the same one."</small>
     }
+    <GuideSwitch/>
     <button class="primary start" autofocus disabled={@number is none}>
       <Icon name={icons.play}/>"Start the play"
     </button>
