@@ -6,6 +6,7 @@ import ./rules/controls { Controls, Move }
 import ./rules/court { Point }
 import ./rules/drill { Drill }
 import ./rules/guide
+import ./rules/keeping_up { kept_up }
 import ./rules/logbook { Logbook }
 import ./rules/play { Play }
 import ./rules/review { Review }
@@ -87,7 +88,8 @@ task run_play {
 fn finish() {
   @phase = :finished
   (played, marked) = (@chosen, Review(@attack, @trainee.run, @trainee.whistles))
-  @book.change(it => it.add(played, marked))
+  (share, is_guided) = (kept_up(@trainee.run, @guide_run), @wants_guide)
+  @book.change(it => it.add(played, marked, share, is_guided))
 }
 
 pub fn clear_logbook() { @book.set(Logbook {}) }

@@ -1,6 +1,7 @@
 // A record of the trainee's latest plays.
 import json { Json }
 import ./drill { Drill }
+import ./keeping_up { Percent }
 import ./review { Lesson, Review }
 
 const entries_kept = 50
@@ -14,6 +15,10 @@ pub data Entry {
   position: u16,
   reaction: u16,
   guess: u16,
+
+  // An entry from before there was a guide has neither of these.
+  kept_up: Percent? = none,
+  is_guided: Bool = false,
 }
 
 // The oldest entry is first.
@@ -22,7 +27,7 @@ pub data Logbook { entries: List<Entry> = [] }
 pub Entry is Json
 pub Logbook is Json
 
-pub fn Logbook.add(edit self, played: Drill, marked: Review) {
+pub fn Logbook.add(edit self, played: Drill, marked: Review, kept_up: Percent, is_guided: Bool) {
   // The new entry has the debrief's own figures.
   claim @entries.last() is some(entry)
     and entry.drill == played
@@ -32,6 +37,8 @@ pub fn Logbook.add(edit self, played: Drill, marked: Review) {
     and entry.position == marked.count(:position)
     and entry.reaction == marked.count(:reaction)
     and entry.guess == marked.count(:guess)
+    and entry.kept_up == kept_up
+    and entry.is_guided == is_guided
 
   // The 49 before it stay as they were.
   spec before = old @entries
@@ -46,6 +53,8 @@ pub fn Logbook.add(edit self, played: Drill, marked: Review) {
     position: u16(marked.count(:position)),
     reaction: u16(marked.count(:reaction)),
     guess: u16(marked.count(:guess)),
+    kept_up,
+    is_guided,
   })
 
   @entries.remove_range(0, max(@entries.size - entries_kept, 0))
@@ -58,6 +67,11 @@ pub fn Logbook.next_drill(self) -> Drill {
   } else {
     Drill { level: :schools, number: 1 }
   }
+}
+
+// Only these plays show what a trainee does by herself.
+pub fn Logbook.unguided(self) -> Logbook {
+  Logbook { entries: @entries.filter(entry => not entry.is_guided) }
 }
 
 // This is none if there were no faults. Position wins a tie, since the rest depend on it.

@@ -104,7 +104,7 @@ test "a lucky guess is poor position too, in the debrief and in the new logbook 
 
   tab.reload()
   expect tab.texts(css(".progress tbody tr"))
-    == ["2 Schools 1 3 of 4 3 1 0 1", "1 Schools 1 3 of 4 3 0 0 1"]
+    == ["2 Schools 1 3 of 4 3 1 0 1 34% Unguided", "1 Schools 1 3 of 4 3 0 0 1 – Unguided"]
 }
 
 test "the debrief gives Kept up, beside that of the suggested route that it charts" {

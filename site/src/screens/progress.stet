@@ -13,6 +13,8 @@ data Line {
   position: Int,
   reaction: Int,
   guess: Int,
+  kept_up: Int?,
+  guide: Text,
 }
 
 Line is fields.Fields
@@ -26,6 +28,8 @@ pub view Progress(book: Logbook) {
     column("position", "Poor position", numeric: true),
     column("reaction", "Slow reactions", numeric: true),
     column("guess", "Guesses", numeric: true),
+    column("kept_up", "Kept up", numeric: true),
+    column("guide", "Guide"),
   ]
   live lines = data_table.table(
     book.entries.map(line_for),
@@ -34,8 +38,9 @@ pub view Progress(book: Logbook) {
     default_sort: "-serial",
     is_paged: false,
   )
-  live seen = book.entries.sum(entry => Int(entry.seen))
-  live incidents = book.entries.sum(entry => Int(entry.incidents))
+  live unguided = book.unguided()
+  live seen = @unguided.entries.sum(entry => Int(entry.seen))
+  live incidents = @unguided.entries.sum(entry => Int(entry.incidents))
 
   fn clear() {
     if await dialog.confirm("Clear your logbook?", accept: "Clear", is_destructive: true) {
@@ -48,15 +53,26 @@ pub view Progress(book: Logbook) {
       <hgroup>
         <h2>"Your logbook"</h2>
         <p>
-          "In {book.entries.size.with_noun("play")} you could see {@seen} of {@incidents} incidents."
-          if book.commonest_fault() is some(fault) {
+          if @unguided.entries.is_empty() {
+            "There are no unguided plays to sum up. Try one without the guide."
+          } else {
+            "In {@unguided.entries.size.with_noun("unguided play")} you could see {@seen} of {@incidents} incidents."
+          }
+          if @unguided.commonest_fault() is some(fault) {
             " Your commonest fault: {fault.title.lower_ascii()}."
           }
         </p>
       </hgroup>
       <button class="ghost end" on.click={await clear()}>"Clear the logbook"</button>
     </header>
-    <data_table.Table table={@lines} label="Your plays"/>
+    <data_table.Table table={@lines} label="Your plays">
+      view cell(line, field) {
+        match field {
+          "kept_up" => "{line.kept_up.map(share => "{share}%") else "–"}"
+          else => "{@lines.cell_text(line, field)}"
+        }
+      }
+    </data_table.Table>
   </section>
 }
 
@@ -69,5 +85,7 @@ fn line_for(entry: Entry) -> Line {
     position: entry.position,
     reaction: entry.reaction,
     guess: entry.guess,
+    kept_up: entry.kept_up.map(share => Int(share)),
+    guide: if entry.is_guided { "Guided" } else { "Unguided" },
   }
 }

@@ -1,5 +1,5 @@
 import test_tabs { css, wait }
-import ../helpers { debrief_of_play_12, open_page }
+import ../helpers { debrief_of_play_12, finish_play, open_page, start_guided_play }
 
 with test_tabs
 
@@ -10,8 +10,10 @@ test "the logbook keeps a finished play but not an abandoned one, until it's cle
   wait(1s)
   tab.reload()
   expect tab.value("Play number") == "13"
-  expect tab.texts(css(".progress tbody tr")) == ["1 Schools 12 2 of 4 1 2 1 3"]
-  expect tab.is_visible("In 1 play you could see 2 of 4 incidents. Your commonest fault: guesses.")
+  expect tab.texts(css(".progress tbody tr")) == ["1 Schools 12 2 of 4 1 2 1 3 18% Unguided"]
+  expect tab.is_visible(
+    "In 1 unguided play you could see 2 of 4 incidents. Your commonest fault: guesses."
+  )
 
   tab.click("Clear the logbook")
   tab.click("Cancel")
@@ -40,12 +42,14 @@ test "each of a saved play's figures is under its own heading, with the latest p
       + `{"serial": 9, "drill": {"level": "national", "number": 999}, "incidents": 6, "seen": 5, "good": 2, "position": 1, "reaction": 3, "guess": 0}]}`,
   )
   tab.reload()
-  expect tab.texts(css(".progress thead th"))
-    == ["Attempt", "Play", "Could see", "Good calls", "Poor position", "Slow reactions", "Guesses"]
+  expect tab.texts(css(".progress thead th")) == [
+    "Attempt", "Play", "Could see", "Good calls", "Poor position", "Slow reactions", "Guesses",
+    "Kept up", "Guide",
+  ]
   expect tab.texts(css(".progress tbody tr"))
-    == ["9 National 999 5 of 6 2 1 3 0", "8 Club 40 1 of 5 1 4 0 2"]
+    == ["9 National 999 5 of 6 2 1 3 0 – Unguided", "8 Club 40 1 of 5 1 4 0 2 – Unguided"]
   expect tab.is_visible(
-    "In 2 plays you could see 6 of 11 incidents. Your commonest fault: poor position."
+    "In 2 unguided plays you could see 6 of 11 incidents. Your commonest fault: poor position."
   )
   expect tab.value("Play number") == "1" and tab.attribute("National", "aria-pressed") == "true"
 }
@@ -54,6 +58,7 @@ test "two tabs that finish at the same moment both get their play into the logbo
   set_time_limit(300s)
   (first, second) = (open_page(), open_page())
   second.type("Play number", "12")
+  second.click("Show the guide")
   first.click("Start the play")
   second.click("Start the play")
   wait(31s)
@@ -61,4 +66,42 @@ test "two tabs that finish at the same moment both get their play into the logbo
   expect first.texts(css(".progress tbody tr > :nth-child(1)")) == ["2", "1"]
   expect first.texts(css(".progress tbody tr > :nth-child(2)")).sorted()
     == ["Schools 1", "Schools 12"]
+  expect first.has_text(css(".progress hgroup p"), "In 1 unguided play you could see 3 of 4")
+}
+
+test "an entry says whether its own play was guided, and the sentence counts those that weren't" {
+  set_time_limit(300s)
+  tab = open_page()
+  tab.store(
+    :local,
+    "logbook",
+    `{"entries": [{"serial": 1, "drill": {"level": "schools", "number": 1}, "incidents": 4, "seen": 3, "good": 3, "position": 0, "reaction": 0, "guess": 1}]}`,
+  )
+  tab.click("Start the play")
+  finish_play(tab, [])
+  tab.click("Show the guide")
+  tab.click("Try it again")
+  expect tab.count(css(".map .guide")) == 1
+  finish_play(tab, [])
+
+  tab.reload()
+  expect not tab.is_checked("Show the guide")
+  expect tab.texts(css(".progress tbody tr")) == [
+    "3 Schools 1 3 of 4 0 1 3 0 34% Guided",
+    "2 Schools 1 3 of 4 0 1 3 0 34% Unguided",
+    "1 Schools 1 3 of 4 3 0 0 1 – Unguided",
+  ]
+
+  expect tab.texts(css(".progress hgroup p"))
+    == ["In 2 unguided plays you could see 6 of 8 incidents. Your commonest fault: slow reactions."]
+}
+
+test "with only a guided play, the sentence has no count of incidents and no commonest fault" {
+  set_time_limit(180s)
+  tab = start_guided_play()
+  finish_play(tab, [])
+  tab.click("Next play")
+  expect tab.is_checked("Show the guide")
+  expect tab.texts(css(".progress hgroup p"))
+    == ["There are no unguided plays to sum up. Try one without the guide."]
 }
