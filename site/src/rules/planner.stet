@@ -1,7 +1,9 @@
 // Works out, with hindsight, a route that would have seen more of a play's incidents.
 import ./ball { ball_at }
 import ./court { Spot, distance, last_spot, place_of }
+import ./guide
 import ./heading { heading_to }
+import ./keeping_up { is_keeping_up, leeway }
 import ./play { Incident, Play }
 import ./route { Route, Stance, widest_turn }
 import ./sight
@@ -11,14 +13,19 @@ part planner_lemmas
 // This is long enough to turn to any heading.
 const turning_ticks = 180 / widest_turn
 
+// This many ticks is long enough to catch up with the guide from anywhere.
+const longest_trip = last_spot - leeway
+
 // Seeing one more incident outweighs everything else. Among routes that see as many, the planner
-// likes to see both players through a wide gap, to be close, and to run little.
+// likes to see both players through a wide gap, to be close, and to keep up with the guide.
 const worth_of_seeing = 1_000_000
 const worth_of_open_player = 1500
 const worth_of_spare_spot = 60
 const enough_spare_spots = 16
 const centimetres_to_lose_a_point = 4
-const cost_of_a_step = 3
+
+// This is about the least that keeps up for 65% of every play. More would mean narrower views.
+const cost_of_a_tick_away = 40
 
 pub fn count_seen(incidents: [Incident], run: Route) -> Size {
   claim result == visible_on(run, incidents)
@@ -83,18 +90,20 @@ spec fn can_be_faced(incident: Incident) -> Bool {
   every spot in 0..=last_spot { sight.is_ahead(facing(incident, spot), incident.place) }
 }
 
-// Runs to the spot for each incident in turn, and watches the ball until it's time to look there.
+// Runs with the guide and watches the ball, until it's time to make for an incident's spot and to
+// look there.
 fn best_route(attack: Play, start: Stance) -> Route {
   claim result.stances[0] == start
   claim if can_be_planned(attack) { sees_the_most(result, attack.incidents) }
 
-  spots = best_spots(attack.incidents, start.spot)
+  guide_run = guide.route_for(attack)
+  spots = best_spots(attack.incidents, start.spot, guide_run)
   var run = Route(start)
   for tick in 1..attack.last_tick() + 1 {
     invariant run.stances.size == tick and run.stances[0] == start
     invariant if can_be_planned(attack) { is_on_course(run, spots, attack.incidents) }
 
-    goal = goal_at(tick, attack, spots, run.latest().spot)
+    goal = goal_at(tick, attack, spots, run.latest().spot, guide_run.at(tick).spot)
     spec before = run
     run.step_toward(goal)
     proof stays_on_course(before, run, goal, spots, attack.incidents, start.spot)
@@ -104,15 +113,16 @@ fn best_route(attack: Play, start: Stance) -> Route {
   run
 }
 
-fn goal_at(tick: Size, attack: Play, spots: [Spot], here: Spot) -> Stance {
+fn goal_at(tick: Size, attack: Play, spots: [Spot], here: Spot, guide_spot: Spot) -> Stance {
   proved require spots.size == attack.incidents.size
   claim heads_for_the_next(result, tick, spots, attack.incidents)
 
-  var spot = here, watched = ball_at(attack, F64(tick)).place.rounded(), from = here
+  var spot = guide_spot, watched = ball_at(attack, F64(tick)).place.rounded(), from = here
   if attack.incidents.find_where(incident => incident.tick >= tick) is some(next) {
-    spot = spots[next]
-    if attack.incidents[next].tick - tick < turning_ticks {
-      (watched, from) = (attack.incidents[next].place, spot)
+    ticks_left = attack.incidents[next].tick - tick
+    spot = guide_spot.clamp(spots[next] - ticks_left, spots[next] + ticks_left)
+    if ticks_left < turning_ticks {
+      (watched, from) = (attack.incidents[next].place, spots[next])
     }
   }
 
@@ -123,7 +133,7 @@ fn goal_at(tick: Size, attack: Play, spots: [Spot], here: Spot) -> Stance {
 data Plan { spots: List<Spot>, end: Spot, worth: Int }
 
 // After each incident, this keeps the best plan that ends at each spot that can be reached in time.
-fn best_spots(incidents: [Incident], start: Spot) -> List<Spot> {
+fn best_spots(incidents: [Incident], start: Spot, guide_run: Route) -> List<Spot> {
   claim result.size == incidents.size and can_be_run(result, incidents, start)
   claim if can_be_weighed(incidents) {
     every rival: Route {
@@ -143,7 +153,7 @@ fn best_spots(incidents: [Incident], start: Spot) -> List<Spot> {
       }
     }
 
-    longer = extended(plans, incident, incident.tick - tick)
+    longer = extended(plans, incident, incident.tick - tick, guide_run)
     prove every rival: Route {
       if can_be_weighed(incidents) and rival.stances[0].spot == start {
         keep_up_with(longer, rival, done + 1, incidents)
@@ -159,7 +169,7 @@ fn best_spots(incidents: [Incident], start: Spot) -> List<Spot> {
   best.spots
 }
 
-fn extended(plans: [Plan], incident: Incident, steps: Int) -> List<Plan> {
+fn extended(plans: [Plan], incident: Incident, steps: Int, guide_run: Route) -> List<Plan> {
   claim all_grow_from(result, plans, incident, steps)
   claim every spot in 0..=last_spot { cover(result, spot, plans, incident, steps) }
 
@@ -167,7 +177,9 @@ fn extended(plans: [Plan], incident: Incident, steps: Int) -> List<Plan> {
   var longer = List<Plan>()
   for spot in 0..last_spot + 1 {
     before = best_way_to(spot, plans, steps) else continue
-    worth = before.worth_on_reaching(spot) + worth_of_spot(spot, incident, is_clear)
+    worth = before.worth
+      + worth_of_spot(spot, incident, is_clear)
+      - cost_of_a_tick_away * ticks_away(spot, incident.tick, guide_run)
     longer.push(Plan { spots: before.spots + [spot], end: spot, worth })
   }
 
@@ -177,26 +189,18 @@ fn extended(plans: [Plan], incident: Incident, steps: Int) -> List<Plan> {
 fn best_way_to(spot: Spot, plans: [Plan], steps: Int) -> Plan? {
   claim if result is some(way) { plans.has(way) and (way.end - spot).abs() <= steps }
   claim every plan in plans {
-    if (plan.end - spot).abs() <= steps {
-      result is some(way) and way.worth >= plan.worth - cost_of_a_step * last_spot
-    }
+    if (plan.end - spot).abs() <= steps { result is some(way) and way.worth >= plan.worth }
   }
 
   var best: Int? = none
   for index, plan in plans {
     if (plan.end - spot).abs() > steps { continue }
-    if best is some(other)
-        and plans[other].worth_on_reaching(spot) >= plan.worth_on_reaching(spot) {
-      continue
-    }
-
+    if best is some(other) and plans[other].worth >= plan.worth { continue }
     best = index
   }
 
   plans[try best]
 }
-
-fn Plan.worth_on_reaching(self, spot: Spot) -> Int { @worth - cost_of_a_step * (@end - spot).abs() }
 
 fn worth_of_spot(spot: Spot, incident: Incident, is_clear: [Bool]) -> Int {
   claim (result - worth_of_seeing * Int(is_clear[spot])).abs() <= most_for_comfort
@@ -209,6 +213,20 @@ fn worth_of_spot(spot: Spot, incident: Incident, is_clear: [Bool]) -> Int {
     + worth_of_open_player * open_players(spot, incident)
     + worth_of_spare_spot * nearby.count(it => it)
     - remoteness
+}
+
+// For how long a route can't be keeping up, if it has to be at this spot when the tick is due.
+fn ticks_away(spot: Spot, due: Size, guide_run: Route) -> Int {
+  claim 0 <= result <= 2 * longest_trip
+
+  // The guide is no faster than the route, so from near it, the route never has to leave it.
+  if is_keeping_up(spot, guide_run.at(due).spot) { return 0 }
+  var ticks = 0
+  for tick in max(due - longest_trip, 0)..min(due + longest_trip, guide_run.stances.size) {
+    if (guide_run.at(tick).spot - spot).abs() > leeway + (tick - due).abs() { ticks += 1 }
+  }
+
+  ticks
 }
 
 // How many of the incident's two players have nobody in front of them.

@@ -1,8 +1,9 @@
-import ../helpers { replaced_plays }
+import ../helpers { idle_run, replaced_plays }
 import ./attempt { Attempt }
 import ./controls { Controls }
 import ./court { Point }
 import ./drill { Drill, Level, last_play_number }
+import ./keeping_up { kept_up }
 import ./players { defender, everyone }
 
 // A slow model that tries every legal step at every tick.
@@ -43,9 +44,8 @@ test "every play that the page offers can be planned, and its route sees every i
 
 test "in each replaced play, the suggested route sees every incident, and so can the trainee" {
   attack = Play(each(replaced_plays))
-  var idle = Attempt()
-  idle.advance(attack, Controls(), F64(attack.last_tick()))
-  best = suggest(attack, idle.run) else idle.run
+  idle = idle_run(attack)
+  best = suggest(attack, idle) else idle
   expect count_seen(attack.incidents, best) == attack.drill.level.fouls
 
   // For each incident in turn, she presses the map to run where that route does, and to look there.
@@ -81,13 +81,26 @@ fn opposite(spot: Spot, tick: Size) -> Incident {
   }
 }
 
+// A guide that never leaves this spot.
+fn standing_at(spot: Spot) -> Route {
+  var run = Route(Stance { spot, heading: 270 })
+  for _ in 0..400 { run.step_toward(run.latest()) }
+
+  run
+}
+
 test "a spot is used if it can just be reached, and not if it's one step too far" {
-  expect best_spots([opposite(60, 50)], 10) == [60]
-  expect best_spots([opposite(60, 49)], 10) != [60]
+  expect best_spots([opposite(60, 50)], 10, standing_at(10)) == [60]
+  expect best_spots([opposite(60, 49)], 10, standing_at(10)) != [60]
 }
 
 test "one incident is given up to see two" {
-  expect best_spots([opposite(10, 40), opposite(70, 80), opposite(75, 120)], 40)[1..] == [70, 75]
+  too_far_apart = [opposite(2, 40), opposite(70, 80), opposite(85, 120)]
+  expect best_spots(too_far_apart, 40, standing_at(2))[1..] == [70, 85]
+
+  // Here the first and the last could be seen instead, so it goes by where the guide is.
+  tied = [opposite(10, 40), opposite(70, 80), opposite(75, 120)]
+  expect best_spots(tied, 40, standing_at(70))[1..] == [70, 75]
 }
 
 test "a player's shadow splits the track in two" {
@@ -99,4 +112,82 @@ test "a player's shadow splits the track in two" {
   }
 
   expect clear_stretches(screened) == [(0, 37), (43, 130)]
+}
+
+test "a wide view is chosen over a sliver, even if the sliver is where the guide is" {
+  // From spot 40 the line just gets between these two, whose shadows reach a metre to each side.
+  screened = Incident {
+    ..opposite(40, 200),
+    place: Point { x: 2150, y: 625 },
+    bodies: everyone.map(it => {
+      if it.pair == :centre {
+        Point { x: if it.team == :gold { 2110 } else { 2190 }, y: 625 }
+      } else {
+        Point { x: if it.team == :gold { 2125 } else { 2175 }, y: 1125 }
+      }
+    }),
+  }
+
+  expect clear_stretches(screened).has((40, 40))
+  [spot] = best_spots([screened], 40, standing_at(40)) else panic("there's one incident")
+  expect clear_stretches(screened).any(((from, to)) => from + 3 <= spot <= to - 3)
+}
+
+test "a spot 4 m from the guide is out of touch for the last metre there, and the first back" {
+  expect [55, 56, 60].map(spot => ticks_away(spot, 200, standing_at(40))) == [0, 1, 9]
+  expect ticks_away(last_spot, 200, standing_at(0)) == 229
+}
+
+test "the planned route keeps up for 65% of every play and 90% on average, with wide views" {
+  set_time_limit(300s)
+  level = each(Level.all)
+  var shares = List<Int>(), slivers = 0, half_hidden = 0
+  for number in 1..=last_play_number {
+    attack = Play(Drill { level, number })
+    run = best_route(attack, attempt.start)
+    shares.push(kept_up(run, guide.route_for(attack)))
+    for incident in attack.incidents {
+      spot = run.at(incident.tick).spot
+      slivers += clear_stretches(incident).count(((from, to)) => from <= spot <= to < from + 2)
+      if open_players(spot, incident) < 2 { half_hidden += 1 }
+    }
+  }
+
+  expect shares.all(share => share >= 65) and shares.sum() >= 90 * last_play_number
+
+  // Under 1 view in 200 is from a gap of one or two spots, and under 1 in 30 has a player hidden.
+  incidents = level.fouls * last_play_number
+  expect 200 * slivers < incidents and 30 * half_hidden < incidents
+}
+
+// A slow model: the best Kept up of any route that has an open line to every incident.
+fn most_that_can_be_kept_up(attack: Play) -> Int {
+  (impossible, stances) = (-10_000, guide.route_for(attack).stances)
+  var near = List.filled_by(last_spot + 1, spot => if spot == 9 { 1 } else { impossible })
+  for tick in 1..stances.size {
+    near = List.filled_by(last_spot + 1, spot => {
+      is_blocked = attack.incidents.any(it => it.tick == tick and not clear_spots(it)[spot])
+      before = max(near[spot], max(near[max(spot - 1, 0)], near[min(spot + 1, last_spot)]))
+      if is_blocked { impossible } else { before + Int((spot - stances[tick].spot).abs() <= 15) }
+    })
+  }
+
+  100 * (near.max() else impossible) / stances.size
+}
+
+test "the suggestion sees every foul and keeps up, even in Schools 779, where 73% is the most" {
+  hardest = Drill { level: :schools, number: 779 }
+  expect most_that_can_be_kept_up(Play(hardest)) == 73
+  for drill in [hardest, Drill { level: :national, number: 1 }] {
+    attack = Play(drill)
+    better = suggest(attack, idle_run(attack)) else panic("halfway doesn't see everything")
+    expect count_seen(attack.incidents, better) == drill.level.fouls
+    expect kept_up(better, guide.route_for(attack)) >= 65
+  }
+}
+
+test "a trainee who runs Schools 1 as the guide does misses a foul, and is shown all four" {
+  attack = Play(Drill { level: :schools, number: 1 })
+  better = suggest(attack, guide.route_for(attack)) else panic("the guide is blocked at 6.95 s")
+  expect count_seen(attack.incidents, better) == 4
 }
