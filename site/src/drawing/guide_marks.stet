@@ -24,8 +24,8 @@ fn stretch_round(spot: Spot) -> List<Vector> {
   [first, corner_spot.clamp(first, last), last].map(it => Vector.at(place_of(it)))
 }
 
-// This goes in the sky at the left of the umpire's view, since the crowd's shout is at the right. It
-// has no arrow, which would suggest the keys that turn.
+// This goes in the sky at the left of the umpire's view, since the crowd's shout is at the right.
+// It has no arrow, which would suggest the keys that turn.
 pub view RunCue(way: Way) {
   <g class="cue">
     <rect x="14" y="10" width="256" height="54" rx="27"/>

@@ -19,6 +19,7 @@
 .shout {
   position: absolute;
   inset: 4% 3% auto auto;
+  max-width: 68%; /* The rest is for the word to run. */
   padding: 0.25em 0.8em;
   border-radius: 1em 1em 0 1em;
   background: #fff;
@@ -64,8 +65,18 @@
   .courtside { --pads: 10.25rem; }
 }
 
-/* A phone on its side has a pad under each thumb. */
+/* In a play, a phone on its side has the view and the map in one row, and a pad under each thumb. */
 @media (max-height: 32rem) and (orientation: landscape) {
-  .courtside { --width: 56rem; grid-template: "left stage right" "left overhead right" / 1fr min(48%, (100dvh - 4.5rem) * 1.28) 1fr; gap: 0.4rem 0.6rem; }
-  .overhead { justify-self: center; width: 58%; }
+  .courtside { --width: 56rem; }
+  .courtside.ready { grid-template: "left stage right" "left overhead right" / 1fr min(48%, (100dvh - 4.5rem) * 1.28) 1fr; gap: 0.4rem 0.6rem; }
+  .ready .overhead { justify-self: center; width: 58%; }
+
+  /* The map is as tall as the view when it's 0.43 times as wide. */
+  .courtside:not(.ready) {
+    --view: min((100% - 0.4rem) / 1.43, (100dvh - 10.1rem) * 3.03);
+    grid-template-areas: ". stage stage . overhead ." "left left right right right right";
+    grid-template-columns: 1fr calc(var(--view) * 0.75) calc(var(--view) * 0.25) 0.4rem calc(var(--view) * 0.43) 1fr;
+    gap: 0.4rem 0;
+  }
+  .courtside:not(.ready) .right { padding-left: 0.8rem; }
 }

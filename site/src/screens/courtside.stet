@@ -40,7 +40,11 @@ pub view Courtside() {
         }
       >
         if session.shows_guide {
-          <GuideOnMap guide={session.guide_run} tick={@tick} share={session.trainee.time - F64(@tick)}/>
+          <GuideOnMap
+            guide={session.guide_run}
+            tick={@tick}
+            share={session.trainee.time - F64(@tick)}
+          />
         }
       </CourtMap>
     </div>

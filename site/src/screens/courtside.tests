@@ -1,5 +1,5 @@
-import test_tabs { css, open_blank_tab }
-import ../helpers { open_page }
+import test_tabs { css, open_blank_tab, wait }
+import ../helpers { open_page, start_guided_play }
 
 with test_tabs
 
@@ -16,8 +16,10 @@ test "on a small phone, scrolling down to the start button doesn't lose the umpi
 test "on a screen of any size, a play needs no scrolling, and its map and buttons can be pressed" {
   set_time_limit(300s)
   tab = open_blank_tab()
-  if each(true, false) { tab.add_touch_screen() }
+  (is_touched, is_guided) = each((true, false), (false, false), (true, true))
+  if is_touched { tab.add_touch_screen() }
   tab.visit("/")
+  if is_guided { tab.click("Show the guide") }
   tab.click("Start the play")
   tab.press("p")
 
@@ -30,6 +32,44 @@ test "on a screen of any size, a play needs no scrolling, and its map and button
       expect whole.height <= F64(height) and not tab.overflows_horizontally(css("html"))
       expect tab.bounding_box(css(".map")).height >= 100.0
       expect tab.bounding_box("Whistle").height >= 48.0
+    }
+  }
+}
+
+const buttons: List<Text> = [
+  "Sound", "How it works", "Run left", "Run right", "Turn left", "Turn right", "Watch the ball",
+  "Whistle", "Pause",
+]
+
+test "a guided play is all on a phone's screen, and at 760 by 360 the view is 500 px wide" {
+  set_time_limit(180s)
+  tab = start_guided_play()
+  wait(18.7s)
+  expect tab.texts(css(".cue")) == ["Run right »"]
+  for (width, height) in [(320, 460), (568, 280), (760, 360)] {
+    tab.resize(width, height)
+    expect tab.bounding_box(css(".page")).height <= F64(height)
+    drawings = [".eye-view", ".cue", ".map"].map(it => tab.bounding_box(css(it)))
+    for box in drawings + buttons.map(it => tab.bounding_box(it)) {
+      expect 0.0 <= box.x < box.x + box.width <= F64(width)
+      expect 0.0 <= box.y < box.y + box.height <= F64(height)
+    }
+  }
+
+  expect tab.bounding_box(css(".eye-view")).width >= 500.0
+}
+
+test "the word to run is clear of the players and of the crowd's shout" {
+  set_time_limit(180s)
+  tab = start_guided_play()
+  wait(19.3s)
+  for (width, height) in [(320, 460), (568, 280), (760, 360), (1366, 660)] {
+    tab.resize(width, height)
+    cue = tab.bounding_box(css(".cue"))
+    expect cue.x + cue.width < tab.bounding_box(css(".shout")).x
+    for number in 1..=tab.count(css(".athlete")) {
+      expect cue.y + cue.height
+        < tab.bounding_box(css(".athlete:nth-child({number} of .athlete)")).y
     }
   }
 }

@@ -20,3 +20,14 @@ kbd { color: inherit; font-weight: 700; }
 @media (max-width: 44rem) and (max-height: 40rem) and (orientation: portrait) {
   .whistle { min-height: 4.75rem; }
 }
+
+/* On a phone on its side, each pad is two buttons high. */
+@media (max-height: 32rem) and (orientation: landscape) {
+  .pad { gap: 0.4rem; }
+  .moves { grid-template-columns: 1fr 1fr 1fr; }
+  .moves button.both { grid-area: 1 / 3 / 3; white-space: normal; }
+  .whistles { grid-template-columns: 1fr 1.3fr; grid-template-rows: 1.3rem 1.3rem auto; }
+  .whistles .both { grid-column: 1; }
+  .whistles .whistle { grid-area: 1 / 2 / 4; min-height: 0; }
+  [role="timer"], [role="status"] { text-align: center; }
+}

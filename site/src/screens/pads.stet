@@ -5,7 +5,7 @@ import ../rules/route { ticks_per_second }
 import ../session
 
 pub view MovePad() {
-  <div class="pad">
+  <div class="pad moves">
     <HoldButton move={:run_left} label="Run left" shortcut="A"/>
     <HoldButton move={:run_right} label="Run right" shortcut="D"/>
     <HoldButton move={:turn_left} label="Turn left" shortcut="←"/>
@@ -45,7 +45,7 @@ pub view WhistlePad() {
   live seconds_left =
     (session.attack.last_tick() - session.trainee.tick()).ceil_div(ticks_per_second)
 
-  <div class="pad">
+  <div class="pad whistles">
     // A second finger makes no click, so the press itself has to blow the whistle.
     <button
       class="primary both whistle"
