@@ -11,10 +11,7 @@ import ./route { Route, Stance }
 const goal_line_spot = corner_spot + 200 / spot_spacing
 
 pub fn route_for(attack: Play) -> Route {
-  claim result.stances[0] == attempt.start and result.stances.size == attack.frames.size
-  claim every tick in 1..result.stances.size {
-    result.stances[tick] == step(result.stances[tick - 1], ball_place(attack, tick - 1))
-  }
+  claim follows_the_ball(result, attack) and result.stances.size == attack.frames.size
 
   var run = Route(attempt.start)
   for tick in 0..attack.last_tick() {
@@ -55,15 +52,21 @@ pub fn seen_of_unseen(incidents: [Incident], run: Route, guide: Route) -> Size {
 
 spec fn ball_place(attack: Play, tick: Int) -> Point { ball_at(attack, F64(tick)).place.rounded() }
 
-spec fn step(from: Stance, ball: Point) -> Stance {
-  from.toward(Stance { spot: target(ball), heading: heading_to(from.place(), ball) })
+// Each step goes by where the ball was as that step began.
+spec fn follows_the_ball(run: Route, attack: Play) -> Bool {
+  run.stances[0] == attempt.start and every tick in 1..run.stances.size {
+    (from, ball) = (run.stances[tick - 1], ball_place(attack, tick - 1))
+    run.stances[tick]
+      == from.toward(Stance { spot: target(ball), heading: heading_to(from.place(), ball) })
+  }
 }
 
 // In two plays whose ball has been in the same places so far, the guide stands and faces alike.
-pub proof fn has_no_hindsight(one: Play, other: Play, now: Size) {
-  require now < one.frames.size and now < other.frames.size
+pub proof fn has_no_hindsight(one: Play, in_one: Route, other: Play, in_other: Route, now: Size) {
+  require follows_the_ball(in_one, one) and follows_the_ball(in_other, other)
+  require now < in_one.stances.size and now < in_other.stances.size
   require every tick in 0..now { ball_place(one, tick) == ball_place(other, tick) }
-  claim route_for(one).at(now) == route_for(other).at(now)
+  claim in_one.at(now) == in_other.at(now)
 
-  if now > 0 { has_no_hindsight(one, other, now - 1) }
+  if now > 0 { has_no_hindsight(one, in_one, other, in_other, now - 1) }
 }

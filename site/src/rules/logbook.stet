@@ -71,6 +71,9 @@ pub fn Logbook.next_drill(self) -> Drill {
 
 // Only these plays show what a trainee does by herself.
 pub fn Logbook.unguided(self) -> Logbook {
+  claim every entry in @entries { result.entries.has(entry) == not entry.is_guided }
+  claim result.entries.size == @entries.count(entry => not entry.is_guided)
+
   Logbook { entries: @entries.filter(entry => not entry.is_guided) }
 }
 

@@ -136,7 +136,8 @@ spec fn heads_for_the_next(goal: Stance, tick: Int, spots: [Spot], incidents: [I
   every i, incident in incidents {
     if is_next(i, tick, incidents) {
       (goal.spot - spots[i]).abs() <= incident.tick - tick
-        and (incident.tick - tick >= turning_ticks or goal == facing(incident, spots[i]))
+        and (incident.tick - tick >= turning_ticks
+          or goal.heading == facing(incident, spots[i]).heading)
     }
   }
 }
