@@ -39,12 +39,14 @@ pub view Debrief(attack: Play, run: Route, guide: Route, whistles: [Size]) {
         </p>
       </hgroup>
       <GuideSwitch/>
-      <button on.click={session.start(attack.drill)}>
-        <Icon name={icons.rotate_ccw}/>"Try it again"
-      </button>
-      <button class="primary" on.click={session.set_up(attack.drill.next())}>
-        "Next play"<Icon name={icons.arrow_right}/>
-      </button>
+      <div class="row">
+        <button on.click={session.start(attack.drill)}>
+          <Icon name={icons.rotate_ccw}/>"Try it again"
+        </button>
+        <button class="primary" on.click={session.set_up(attack.drill.next())}>
+          "Next play"<Icon name={icons.arrow_right}/>
+        </button>
+      </div>
     </header>
     <dl class="tally">
       for lesson in Lesson.all {

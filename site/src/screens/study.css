@@ -12,7 +12,7 @@
   font-weight: 700;
 }
 
-.account { min-height: 4.4rem; margin: 0; padding: 0; }
+.account { min-height: 5.7rem; margin: 0; padding: 0; }
 h3 { margin-bottom: 0.2rem; font-size: 1.1rem; }
 
 figure { position: relative; margin: 0; overflow: hidden; border-radius: var(--radius); }
