@@ -3,7 +3,7 @@
 A page where trainee netball umpires practise positioning. You umpire a generated attack through
 your own eyes, and players who are hidden from your spot fade away. The debrief then draws your
 sightline to each incident, sorts what went wrong into poor position, slow reactions and guesses,
-and replays a route that would have seen more.
+and replays a route that would have seen more. A guide shows how to keep up with play.
 
     stet run --watch    # serves the page, and prints its address
     stet test --scripts # the scripts in test/ need Python 3 and Chromium
@@ -109,13 +109,38 @@ values and draws their answers is only tested, by reading it back. A tick is a t
 - Proved: Poor position is the number of incidents that weren't visible. With Good calls and Slow
   reactions, it adds up to the number of incidents.
 
-**The suggested route stays off the court and never moves faster than the trainee may.**
+**The guide and the suggested route stay off the court, and never move faster than the trainee may.**
 
-- Proved: your run and the suggestion are the same type, `Route`. In each tick, every Route keeps a
-  metre outside one line, moves at most 20 cm and turns at most 9°. A route that's suggested starts
-  where you did. That it sees more than you did is checked on every call, or nothing is suggested.
+- Proved: your run, the guide's and the suggestion are the same type, `Route`. In each tick, every
+  Route keeps a metre outside one line, moves at most 20 cm and turns at most 9°. The guide starts
+  where you do, and so does a route that's suggested. That the suggestion sees more than you did is
+  checked on every call, or nothing is suggested.
 - Only tested: that your controls can reach that running speed, and that the route on the map goes
   round the corner.
+
+**The guide has no hindsight.**
+
+- Proved: each of the guide's steps is toward the target that's given above, for where the ball was as
+  that step began. In two plays whose ball has been in the same places so far, it stands and faces alike.
+- Only tested: where the ball is, and that a trainee with the same habit runs and turns just as the
+  guide does. That it sees 63% of incidents, against 47% from halfway, is counted over all 2,997 plays.
+
+**Kept up is the share of a play within 3 m of the guide, and showing the guide changes no figure.**
+
+- Proved: Kept up is that share of the guide's ticks, measured along the track and rounded down. There's
+  a way to run exactly when you're further off, and a step that way takes you nearer. The count under
+  Poor position is of the incidents that were visible to the guide and not to you.
+- Proved: a new logbook entry has the Kept up that it's given, and whether the play was guided, with
+  the same totals either way. The unguided plays are exactly the entries that aren't marked as guided.
+- Only tested: the switch, the marker, the advice, the logbook's sentence and old entries, and that a
+  guided play gets the same figures and fading. No rule that marks a play is told of the switch.
+  The word to run is drawn behind the players, and is tested to be clear of the shout on four screens.
+
+**The suggested route keeps up, and prefers a wide view.**
+
+- Tested on all 2,997 plays, and not proved: it keeps up for 65% of each, and 90% on average at each
+  level. Under 1 of its views in 200 is from a gap of one or two 20 cm steps, and under 1 in 30 has
+  one of the two players hidden.
 
 **In every play, some route that the trainee may run sees every incident.**
 
@@ -130,7 +155,6 @@ values and draws their answers is only tested, by reading it back. A tick is a t
   no suggestion. That takes for granted that the play has at most 20 incidents, each a second or more
   after the last or the start and none after the end, and that turning toward one brings it into view.
 - Tested on all 2,997 plays: that those things hold, and that a slow search of every step agrees.
-- Which of several routes that see as much is chosen is a matter of taste, and has no check of its own.
 
 **Players who are hidden from your spot fade, and nothing goes by undrawn.**
 
@@ -138,8 +162,8 @@ values and draws their answers is only tested, by reading it back. A tick is a t
   unless she's in a visible incident of the last 0.6 s. A flash is only ever on a visible incident.
   The step that's worked out for a frame is at most two ticks, however long the browser stalls.
 - Only tested: that a flash appears at all, and that the play moves by that step. The fading itself is
-  tested at one moment of one play, in the umpire's view, on the map and in the debrief. That reads
-  the opacity that Chromium works out for each player, and stops short of the pixels.
+  tested at one moment of one play, with and without the guide, in the umpire's view, on the map and
+  in the debrief. That reads the opacity that Chromium works out for each player, and not the pixels.
 
 Nobody offside and no stepping with the ball are tested on all 2,997 plays. The ball, the poses, the
 controls, the advice, the drawings and the sizes of screen are tested on samples. The scenery was
