@@ -29,7 +29,8 @@ Club 259, 266 and 457, and National 482, 513 and 608.
 Each has a button too, for touch screens. A play fits the screen without scrolling, down to 320 × 460
 or 568 × 280, and at 760 × 360 your view is at least 500 px wide. A double tap that starts a play is
 one tap, and the debrief ignores taps for its first half second. The browser keeps a logbook of your
-last 50 plays, with their totals but not their debriefs.
+last 50 plays, with their totals but not their debriefs. The first screen may scroll down, but its three
+levels and every column of the logbook fit any width from 320 px.
 
 ## Keeping up with play
 
@@ -46,8 +47,15 @@ last 50 plays, with their totals but not their debriefs.
   shown or not. It counts every twentieth of a second, the first and last included, and is rounded down.
 - **The debrief** gives Kept up and charts the guide's route. For each incident that you couldn't see,
   it says whether the guide saw it, and from where. Poor position counts those, unless it's 0.
-- **The suggested route** sees every incident and prefers a wide view to a sliver. It keeps up for at
-  least 65% of every play, and 90% on average at each level.
+- **The suggested route** sees every incident, aims to be set for each, and then prefers a wide view to
+  a sliver. Between fouls it runs with the guide. It keeps up for at least 60% of every play, and 90% on
+  average at each level.
+- **Set** means standing on one spot, with the place of the foul in view, from half a second before it
+  to half a second after, both ends included. You aren't marked on it, and the guide doesn't stop.
+- **Seeing a foul comes before being set for it.** In eleven plays, every clear view of the first foul is
+  too far from the start to reach half a second early. There the route gets to one as soon as it can,
+  and stands until half a second after. They are Schools 11, Club 57, 80, 305, 352, 491, 866 and 918,
+  and National 299, 726 and 821.
 - **A logbook entry** has its Kept up, and says whether the guide was shown. One from before the guide
   has a dash, and counts as unguided. The sentence above the table counts only unguided plays.
 
