@@ -3,9 +3,9 @@ import ./ball { ball_at }
 import ./court { Spot, distance, last_spot, place_of }
 import ./guide
 import ./heading { heading_to }
-import ./keeping_up { is_keeping_up, leeway }
+import ./keeping_up { leeway }
 import ./play { Incident, Play }
-import ./route { Route, Stance, widest_turn }
+import ./route { Route, Stance, ticks_per_second, widest_turn }
 import ./sight
 
 part planner_lemmas
@@ -13,19 +13,24 @@ part planner_lemmas
 // This is long enough to turn to any heading.
 const turning_ticks = 180 / widest_turn
 
-// This many ticks is long enough to catch up with the guide from anywhere.
-const longest_trip = last_spot - leeway
+// To be set for an incident is to stand and watch its place for this long before it, and after it.
+const set_ticks = ticks_per_second / 2
 
-// Seeing one more incident outweighs everything else. Among routes that see as many, the planner
-// likes to see both players through a wide gap, to be close, and to keep up with the guide.
-const worth_of_seeing = 1_000_000
+// This many ticks is long enough to finish standing, and catch up with the guide from anywhere.
+const longest_trip = set_ticks + last_spot - leeway
+
+// Seeing one more incident outweighs everything else, and being set outweighs all the rest. After
+// those, the planner likes to see both players through a wide gap, to be close, and to keep up
+// with the guide.
+const worth_of_seeing = 1_000_000_000
+const cost_of_a_tick_unset = 1_000_000
 const worth_of_open_player = 1500
 const worth_of_spare_spot = 60
 const enough_spare_spots = 16
 const centimetres_to_lose_a_point = 4
 
-// This is about the least that keeps up for 65% of every play. More would mean narrower views.
-const cost_of_a_tick_away = 40
+// This is about the least that keeps up for 60% of every play. More would mean narrower views.
+const cost_of_a_tick_away = 31
 
 pub fn count_seen(incidents: [Incident], run: Route) -> Size {
   claim result == visible_on(run, incidents)
@@ -91,7 +96,7 @@ spec fn can_be_faced(incident: Incident) -> Bool {
 }
 
 // Runs with the guide and watches the ball, until it's time to make for an incident's spot and to
-// look there.
+// be set there.
 fn best_route(attack: Play, start: Stance) -> Route {
   claim result.stances[0] == start
   claim if can_be_planned(attack) { sees_the_most(result, attack.incidents) }
@@ -118,9 +123,14 @@ fn goal_at(tick: Size, attack: Play, spots: [Spot], here: Spot, guide_spot: Spot
   claim heads_for_the_next(result, tick, spots, attack.incidents)
 
   var spot = guide_spot, watched = ball_at(attack, F64(tick)).place.rounded(), from = here
+  if attack.incidents.find_where(incident => 0 < tick - incident.tick <= set_ticks) is some(last) {
+    (spot, watched, from) = (spots[last], attack.incidents[last].place, spots[last])
+  }
+
+  // If there isn't time for both, getting to the next incident comes before standing for the last.
   if attack.incidents.find_where(incident => incident.tick >= tick) is some(next) {
-    ticks_left = attack.incidents[next].tick - tick
-    spot = guide_spot.clamp(spots[next] - ticks_left, spots[next] + ticks_left)
+    ticks_left = max(attack.incidents[next].tick - set_ticks - tick, 0)
+    spot = spot.clamp(spots[next] - ticks_left, spots[next] + ticks_left)
     if ticks_left < turning_ticks {
       (watched, from) = (attack.incidents[next].place, spots[next])
     }
@@ -177,7 +187,7 @@ fn extended(plans: [Plan], incident: Incident, steps: Int, guide_run: Route) -> 
   var longer = List<Plan>()
   for spot in 0..last_spot + 1 {
     before = best_way_to(spot, plans, steps) else continue
-    worth = before.worth
+    worth = worth_on_reaching(spot, before, steps)
       + worth_of_spot(spot, incident, is_clear)
       - cost_of_a_tick_away * ticks_away(spot, incident.tick, guide_run)
     longer.push(Plan { spots: before.spots + [spot], end: spot, worth })
@@ -189,17 +199,26 @@ fn extended(plans: [Plan], incident: Incident, steps: Int, guide_run: Route) -> 
 fn best_way_to(spot: Spot, plans: [Plan], steps: Int) -> Plan? {
   claim if result is some(way) { plans.has(way) and (way.end - spot).abs() <= steps }
   claim every plan in plans {
-    if (plan.end - spot).abs() <= steps { result is some(way) and way.worth >= plan.worth }
+    if (plan.end - spot).abs() <= steps {
+      result is some(way)
+        and worth_on_reaching(spot, way, steps) >= worth_on_reaching(spot, plan, steps)
+    }
   }
 
-  var best: Int? = none
+  var best: Int? = none, most = 0
   for index, plan in plans {
     if (plan.end - spot).abs() > steps { continue }
-    if best is some(other) and plans[other].worth >= plan.worth { continue }
-    best = index
+    worth = worth_on_reaching(spot, plan, steps)
+    if best is none or worth > most { (best, most) = (index, worth) }
   }
 
   plans[try best]
+}
+
+// A long run cuts into the standing before the next incident, and after the last if there was one.
+fn worth_on_reaching(spot: Spot, plan: Plan, steps: Int) -> Int {
+  standing = if plan.spots.is_empty() { set_ticks } else { 2 * set_ticks }
+  plan.worth - cost_of_a_tick_unset * max((plan.end - spot).abs() + standing - steps, 0)
 }
 
 fn worth_of_spot(spot: Spot, incident: Incident, is_clear: [Bool]) -> Int {
@@ -215,15 +234,14 @@ fn worth_of_spot(spot: Spot, incident: Incident, is_clear: [Bool]) -> Int {
     - remoteness
 }
 
-// For how long a route can't be keeping up, if it has to be at this spot when the tick is due.
+// For how long a route can't be keeping up, if it has to be set at this spot when the tick is due.
 fn ticks_away(spot: Spot, due: Size, guide_run: Route) -> Int {
   claim 0 <= result <= 2 * longest_trip
 
-  // The guide is no faster than the route, so from near it, the route never has to leave it.
-  if is_keeping_up(spot, guide_run.at(due).spot) { return 0 }
   var ticks = 0
   for tick in max(due - longest_trip, 0)..min(due + longest_trip, guide_run.stances.size) {
-    if (guide_run.at(tick).spot - spot).abs() > leeway + (tick - due).abs() { ticks += 1 }
+    steps = max((tick - due).abs() - set_ticks, 0)
+    if (guide_run.at(tick).spot - spot).abs() > leeway + steps { ticks += 1 }
   }
 
   ticks

@@ -114,10 +114,10 @@ test "a player's shadow splits the track in two" {
   expect clear_stretches(screened) == [(0, 37), (43, 130)]
 }
 
-test "a wide view is chosen over a sliver, even if the sliver is where the guide is" {
-  // From spot 40 the line just gets between these two, whose shadows reach a metre to each side.
-  screened = Incident {
-    ..opposite(40, 200),
+// From spot 40 the line just gets between two players, whose shadows reach a metre to each side.
+fn sliver_at_40(tick: Size) -> Incident {
+  Incident {
+    ..opposite(40, tick),
     place: Point { x: 2150, y: 625 },
     bodies: everyone.map(it => {
       if it.pair == :centre {
@@ -127,18 +127,29 @@ test "a wide view is chosen over a sliver, even if the sliver is where the guide
       }
     }),
   }
+}
 
+test "a wide view is chosen over a sliver, even if the sliver is where the guide is" {
+  screened = sliver_at_40(200)
   expect clear_stretches(screened).has((40, 40))
   [spot] = best_spots([screened], 40, standing_at(40)) else panic("there's one incident")
   expect clear_stretches(screened).any(((from, to)) => from + 3 <= spot <= to - 3)
 }
 
-test "a spot 4 m from the guide is out of touch for the last metre there, and the first back" {
-  expect [55, 56, 60].map(spot => ticks_away(spot, 200, standing_at(40))) == [0, 1, 9]
-  expect ticks_away(last_spot, 200, standing_at(0)) == 229
+test "a spot 4 m from the guide is out of touch for a second there, and a metre's run each way" {
+  expect [55, 56, 60].map(spot => ticks_away(spot, 200, standing_at(40))) == [0, 21, 29]
+  expect ticks_away(last_spot, 200, standing_at(0)) == 249
 }
 
-test "the planned route keeps up for 65% of every play and 90% on average, with wide views" {
+test "a spot beside the guide is out of touch if the guide runs off while the route stands" {
+  var running = standing_at(40)
+  for _ in 0..60 { running.step_toward(Stance { spot: 100, heading: 270 }) }
+
+  // The guide leaves spot 40 after tick 400, and is 16 spots from spot 30 at tick 406.
+  expect ticks_away(30, 400, running) == 461 - 406
+}
+
+test "the planned route keeps up for 60% of every play and 90% on average, with wide views" {
   set_time_limit(300s)
   level = each(Level.all)
   var shares = List<Int>(), slivers = 0, half_hidden = 0
@@ -153,7 +164,7 @@ test "the planned route keeps up for 65% of every play and 90% on average, with 
     }
   }
 
-  expect shares.all(share => share >= 65) and shares.sum() >= 90 * last_play_number
+  expect shares.all(share => share >= 60) and shares.sum() >= 90 * last_play_number
 
   // Under 1 view in 200 is from a gap of one or two spots, and under 1 in 30 has a player hidden.
   incidents = level.fouls * last_play_number
@@ -182,7 +193,7 @@ test "the suggestion sees every foul and keeps up, even in Schools 779, where 73
     attack = Play(drill)
     better = suggest(attack, idle_run(attack)) else panic("halfway doesn't see everything")
     expect count_seen(attack.incidents, better) == drill.level.fouls
-    expect kept_up(better, guide.route_for(attack)) >= 65
+    expect kept_up(better, guide.route_for(attack)) >= 60
   }
 }
 
@@ -190,4 +201,69 @@ test "a trainee who runs Schools 1 as the guide does misses a foul, and is shown
   attack = Play(Drill { level: :schools, number: 1 })
   better = suggest(attack, guide.route_for(attack)) else panic("the guide is blocked at 6.95 s")
   expect count_seen(attack.incidents, better) == 4
+}
+
+// On one spot, with the place of the foul in view, at each of these ticks.
+fn stands_and_watches(run: Route, incident: Incident, from: Int, to: Int) -> Bool {
+  run.stances[from..to + 1].all(stance => {
+    stance.spot == run.at(incident.tick).spot and incident.sight_from(stance) != :out_of_view
+  })
+}
+
+fn is_set_for(run: Route, incident: Incident) -> Bool {
+  stands_and_watches(run, incident, incident.tick - 10, incident.tick + 10)
+}
+
+test "the suggestion is set for each foul of Schools 1, Schools 12 and National 1, and sees it" {
+  (level, number, ticks) = each(
+    (Level.schools, 1, [139, 249, 374, 470].list()),
+    (Level.schools, 12, [90, 198, 311, 431].list()),
+    (Level.national, 1, [65, 191, 277, 399, 488, 651].list()),
+  )
+  attack = Play(Drill { level, number })
+  better = suggest(attack, idle_run(attack)) else panic("halfway doesn't see everything")
+  expect attack.incidents.map(it => Int(it.tick)) == ticks
+  for incident in attack.incidents {
+    expect is_set_for(better, incident) and incident.sight_from(better.at(incident.tick)) == :clear
+  }
+}
+
+// The first tick at which a run from the start can have an open line to the incident.
+fn soonest_view_of(incident: Incident) -> Int {
+  open = List
+    .filled_by(last_spot + 1, spot => Spot(spot))
+    .filter(spot => sight.nearest_blocker(place_of(spot), incident.place, incident.bodies) is none)
+  open.map(spot => (spot - attempt.start.spot).abs()).min() else panic("every incident shows")
+}
+
+test "the planned route is set for every foul, but for eleven that no route sees and is set for" {
+  set_time_limit(300s)
+  (level, too_far) = each(
+    (Level.schools, [11].list()),
+    (Level.club, [57, 80, 305, 352, 491, 866, 918].list()),
+    (Level.national, [299, 726, 821].list()),
+  )
+  for number in 1..=last_play_number {
+    attack = Play(Drill { level, number })
+    run = best_route(attack, attempt.start)
+    expect attack.incidents[1..].all(incident => is_set_for(run, incident))
+
+    first = attack.incidents[0]
+    soonest = soonest_view_of(first)
+    expect (soonest > first.tick - 10) == too_far.has(number)
+    expect stands_and_watches(run, first, max(soonest, first.tick - 10), first.tick + 10)
+  }
+}
+
+test "a wide view is given up to be set, but a foul isn't" {
+  // After standing for the first and before standing for the second, there's no time left to run.
+  expect best_spots([opposite(40, 40), sliver_at_40(60)], 40, standing_at(40)) == [40, 40]
+  expect best_spots([opposite(40, 40), sliver_at_40(100)], 40, standing_at(40))[1] != 40
+  expect best_spots([opposite(40, 40), opposite(60, 60)], 40, standing_at(40)) == [40, 60]
+}
+
+test "between fouls the route goes back to the guide" {
+  attack = Play(Drill { level: :schools, number: 1 })
+  (run, guide_run) = (best_route(attack, attempt.start), guide.route_for(attack))
+  for tick in [60, 190, 330, 430, 600] { expect run.at(tick).spot == guide_run.at(tick).spot }
 }
