@@ -25,7 +25,8 @@ pub view Help(on.close) {
       <p>
         "At the moment of a foul, the gap between the two players has to be within 45° of where you face, "
         "with nobody in the way. If you're in line with the pair, the nearer one hides it. Keep level with "
-        "play, and look between them."
+        "play, and look between them. When you expect a challenge, stop and look, since you judge best "
+        "standing still."
       </p>
       <h3>"Keeping up"</h3>
       <p>
