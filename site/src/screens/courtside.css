@@ -68,7 +68,13 @@
 /* In a play, a phone on its side has the view and the map in one row, and a pad under each thumb. */
 @media (max-height: 32rem) and (orientation: landscape) {
   .courtside { --width: 56rem; }
-  .courtside.ready { grid-template: "left stage right" "left overhead right" / 1fr min(48%, (100dvh - 4.5rem) * 1.28) 1fr; gap: 0.4rem 0.6rem; }
+
+  /* Before it starts, the drawings give up width so that the three levels fit in a row. */
+  .courtside.ready {
+    grid-template-areas: "left stage right" "left overhead right";
+    grid-template-columns: minmax(24%, 1fr) minmax(0, min(48%, (100dvh - 4.5rem) * 1.28)) minmax(min(14.5rem, 43%), 1fr);
+    gap: 0.4rem 0.6rem;
+  }
   .ready .overhead { justify-self: center; width: 58%; }
 
   /* The map is as tall as the view when it's 0.43 times as wide. */

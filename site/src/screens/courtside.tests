@@ -12,6 +12,24 @@ test "on a small phone, scrolling down to the start button doesn't lose the umpi
   expect tab.bounding_box(css(".stage")).y >= 0.0
 }
 
+test "on a screen of any size, the first screen has all three levels within its width" {
+  set_time_limit(180s)
+  tab = open_blank_tab()
+  if each(true, false) { tab.add_touch_screen() }
+  tab.visit("/")
+
+  // After the three phones on their sides come the narrowest screens of each layout.
+  phones = [(568, 280), (667, 375), (760, 360)]
+  for (width, height) in phones.list() + [(320, 280), (320, 460), (520, 513), (705, 900)] {
+    tab.resize(width, height)
+    expect not tab.overflows_horizontally(css("html"))
+    levels = ["Schools", "Club", "National"].map(it => tab.bounding_box(it))
+    for box in levels { expect 0.0 <= box.x < box.x + box.width <= F64(width) }
+
+    if phones.has((width, height)) { expect levels.all(box => box.y == levels[0].y) }
+  }
+}
+
 // The map and the buttons take over touches, so a trainee can't be asked to scroll during a play.
 test "on a screen of any size, a play needs no scrolling, and its map and buttons can be pressed" {
   set_time_limit(300s)
