@@ -21,14 +21,14 @@ Line is fields.Fields
 
 pub view Progress(book: Logbook) {
   live columns = [
-    column("serial", "Attempt", width: 94),
-    column("play", "Play", width: 146),
+    column("serial", "Attempt"),
+    column("play", "Play"),
     column("seen", "Could see", numeric: true),
     column("good", "Good calls", numeric: true),
     column("position", "Poor position", numeric: true),
-    column("reaction", "Slow reactions", width: 136, numeric: true),
-    column("guess", "Guesses", width: 100, numeric: true),
-    column("kept_up", "Kept up", width: 94, numeric: true),
+    column("reaction", "Slow reactions", numeric: true),
+    column("guess", "Guesses", numeric: true),
+    column("kept_up", "Kept up", numeric: true),
     column("guide", "Guide"),
   ]
   live lines = data_table.table(

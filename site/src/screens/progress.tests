@@ -1,4 +1,4 @@
-import test_tabs { css, wait }
+import test_tabs { css, open_blank_tab, role, wait }
 import ../helpers { debrief_of_play_12, finish_play, open_page, start_guided_play }
 
 with test_tabs
@@ -104,4 +104,38 @@ test "with only a guided play, the sentence has no count of incidents and no com
   expect tab.is_checked("Show the guide")
   expect tab.texts(css(".progress hgroup p"))
     == ["There are no unguided plays to sum up. Try one without the guide."]
+}
+
+test "every column of the logbook can be read at any width, without scrolling sideways" {
+  set_time_limit(180s)
+  tab = open_blank_tab()
+  if each(true, false) { tab.add_touch_screen() }
+  tab.visit("/")
+  tab.store(
+    :local,
+    "logbook",
+    `{"entries": [`
+      + `{"serial": 1233, "drill": {"level": "national", "number": 999}, "incidents": 6, "seen": 5, "good": 2, "position": 1, "reaction": 3, "guess": 40, "kept_up": 100, "is_guided": false},`
+      + `{"serial": 1234, "drill": {"level": "schools", "number": 12}, "incidents": 4, "seen": 2, "good": 0, "position": 2, "reaction": 2, "guess": 0, "kept_up": 18, "is_guided": true}]}`,
+  )
+  tab.reload()
+
+  // These take in each side of the style sheets' breakpoints.
+  for width in [320, 768, 769, 780, 1024, 1100, 1151, 1152] {
+    tab.resize(width, 800)
+    expect tab.texts(css(".progress tbody tr")) == [
+      "1234 Schools 12 2 of 4 0 2 2 0 18% Guided",
+      "1233 National 999 5 of 6 2 1 3 40 100% Unguided",
+    ]
+    expect not tab.overflows_horizontally(css("html"))
+    expect not tab.overflows_horizontally(role(:region, "Your plays"))
+    for row in 1..=2 {
+      for place in 1..=9 {
+        cell = css(".progress tbody tr:nth-of-type({row}) > :nth-child({place})")
+        box = tab.bounding_box(cell)
+        expect 0.0 <= box.x < box.x + box.width <= F64(width)
+        expect not tab.overflows_horizontally(cell)
+      }
+    }
+  }
 }
