@@ -207,6 +207,8 @@ fn best_way_to(spot: Spot, plans: [Plan], steps: Int) -> Plan? {
 
   var best: Int? = none, most = 0
   for index, plan in plans {
+    invariant if best is some(way) { most == worth_on_reaching(spot, plans[way], steps) }
+
     if (plan.end - spot).abs() > steps { continue }
     worth = worth_on_reaching(spot, plan, steps)
     if best is none or worth > most { (best, most) = (index, worth) }

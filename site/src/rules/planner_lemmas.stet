@@ -7,7 +7,7 @@ part of planner
 // These bound what the lesser likings add to or take from a spot's worth, and a plan's at each
 // step.
 const most_for_comfort = 10_000
-const most_for_an_incident = 2 * most_for_comfort
+const most_for_an_incident = 2 * most_for_comfort + 2 * set_ticks * cost_of_a_tick_unset
 
 spec fn facing(incident: Incident, spot: Spot) -> Stance {
   Stance { spot, heading: heading_to(place_of(spot), incident.place) }
