@@ -146,8 +146,8 @@ values and draws their answers is only tested, by reading it back. A tick is a t
 
 **The suggested route keeps up, and prefers a wide view.**
 
-- Tested on all 2,997 plays, and not proved: it keeps up for 65% of each, and 90% on average at each
-  level. Under 1 of its views in 200 is from a gap of one or two 20 cm steps, and under 1 in 30 has
+- Tested on all 2,997 plays, and not proved: it keeps up for 60% of each, and 90% on average at each
+  level. Under 1 of its views in 300 is from a gap of one or two 20 cm steps, and under 1 in 30 has
   one of the two players hidden.
 
 **In every play, some route that the trainee may run sees every incident.**

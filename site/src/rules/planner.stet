@@ -25,12 +25,14 @@ const longest_trip = set_ticks + last_spot - leeway
 const worth_of_seeing = 1_000_000_000
 const cost_of_a_tick_unset = 1_000_000
 const worth_of_open_player = 1500
+const worth_of_elbow_room = 700
 const worth_of_spare_spot = 60
 const enough_spare_spots = 16
 const centimetres_to_lose_a_point = 4
 
-// This is about the least that keeps up for 60% of every play. More would mean narrower views.
-const cost_of_a_tick_away = 31
+// Against those likings, this is about the least that keeps up for 60% of every play. More would
+// mean narrower views.
+const cost_of_a_tick_away = 40
 
 pub fn count_seen(incidents: [Incident], run: Route) -> Size {
   claim result == visible_on(run, incidents)
@@ -230,8 +232,12 @@ fn worth_of_spot(spot: Spot, incident: Incident, is_clear: [Bool]) -> Int {
   if not is_clear[spot] { return -remoteness }
   nearby =
     is_clear[max(spot - enough_spare_spots, 0)..min(spot + enough_spare_spots, last_spot) + 1]
+
+  // A sliver has no spot with a clear one on each side.
+  has_elbow_room = is_clear[max(spot - 1, 0)] and is_clear[min(spot + 1, last_spot)]
   worth_of_seeing
     + worth_of_open_player * open_players(spot, incident)
+    + worth_of_elbow_room * Int(has_elbow_room)
     + worth_of_spare_spot * nearby.count(it => it)
     - remoteness
 }

@@ -136,6 +136,13 @@ test "a wide view is chosen over a sliver, even if the sliver is where the guide
   expect clear_stretches(screened).any(((from, to)) => from + 3 <= spot <= to - 3)
 }
 
+test "in Schools 1 the route stands in the wide view, though a sliver is nearer to the guide" {
+  attack = Play(Drill { level: :schools, number: 1 })
+  expect clear_stretches(attack.incidents[0]) == [(1, 11), (19, 19), (38, 38)]
+  expect guide.route_for(attack).at(139).spot == 30
+  expect 1 < best_route(attack, attempt.start).at(139).spot < 11
+}
+
 test "a spot 4 m from the guide is out of touch for a second there, and a metre's run each way" {
   expect [55, 56, 60].map(spot => ticks_away(spot, 200, standing_at(40))) == [0, 21, 29]
   expect ticks_away(last_spot, 200, standing_at(0)) == 249
@@ -166,9 +173,9 @@ test "the planned route keeps up for 60% of every play and 90% on average, with 
 
   expect shares.all(share => share >= 60) and shares.sum() >= 90 * last_play_number
 
-  // Under 1 view in 200 is from a gap of one or two spots, and under 1 in 30 has a player hidden.
+  // Under 1 view in 300 is from a gap of one or two spots, and under 1 in 30 has a player hidden.
   incidents = level.fouls * last_play_number
-  expect 200 * slivers < incidents and 30 * half_hidden < incidents
+  expect 300 * slivers < incidents and 30 * half_hidden < incidents
 }
 
 // A slow model: the best Kept up of any route that has an open line to every incident.
