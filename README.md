@@ -144,6 +144,14 @@ values and draws their answers is only tested, by reading it back. A tick is a t
   guided play gets the same figures and fading. No rule that marks a play is told of the switch.
   The word to run is drawn behind the players, and is tested to be clear of the shout on four screens.
 
+**The suggested route is set for each foul.**
+
+- Tested on all 2,997 plays, and not proved: it's set for every foul but the eleven named above. For each
+  of those, no clear view can be reached half a second early, and it stands from the first tick at which
+  one can. That being set never costs it the sight of a foul is proved, as "No route would have seen more".
+- Tested on samples: the level line on the chart, the marker in a replay, that it goes back to the guide,
+  and that a foul which you see on the run is still a good call.
+
 **The suggested route keeps up, and prefers a wide view.**
 
 - Tested on all 2,997 plays, and not proved: it keeps up for 60% of each, and 90% on average at each
