@@ -87,30 +87,32 @@ The brief left these to be decided, and no umpire has checked them.
 
 ## The rules, and how they're checked
 
-The proofs are about values, and cover the calls that return. That the page passes them the right
-values and draws their answers is only tested, by reading it back. A tick is a twentieth of a second.
+The proofs cover the code that works out each answer, whenever it gives one. It's only tested that
+the page feeds that code the right values and shows its answers, and that every foul acted out is an
+incident and no fair challenge is. A tick is a twentieth of a second.
 
 **An incident counts as visible only if it was within the field of view and unblocked.**
 
 - Proved: an incident is visible exactly when it's within 45° of the way that the umpire faces, and
   the line to it passes through no player's 50 cm disc. The debrief and the planner both go by that
   rule, from where the umpire stood at its moment. You're never praised, or called slow, for one that
-  wasn't visible. An incident has every player where she stood then, and is midway between its own two.
+  wasn't visible. It's judged midway between its two players, with everyone where she stood then.
 - Only tested: turning a heading into a direction (all 360 are tried), that of several players in the
   way the nearest is named, and that the map and the chart paint just the places with a clear view.
 
 **Each whistle matches at most one incident.**
 
-- Proved: in the marks that the debrief shows, each whistle turns up exactly once, as the answer to
-  one incident of the last three seconds or as a stray. No whistle answers a foul once a later fair
-  challenge has come, and only that makes a stray of a whistle within three seconds of an unanswered
-  foul. The totals follow from those marks, and the logbook's new entry has the same totals and
-  leaves the 49 before it alone.
-- Proved: a press is a new whistle exactly when it's the first, or ten ticks or more after the last.
+- Proved: each whistle is marked exactly once, as the answer to one foul or as a wrong guess. An answer
+  comes within three seconds of its foul, and before the next fair challenge. A whistle in that time is
+  never a wrong guess while the foul goes unanswered.
+- Proved: the totals follow from those marks. The logbook's new entry has the same totals, and leaves
+  the 49 before it alone.
+- Proved: a press is a new whistle exactly when it's the first, or comes half a second or more after
+  the last whistle. Any other press is dropped, even if a foul came in between.
 - Tested on all 2,997 plays: that incidents are over three seconds apart, so a whistle never has two
   to choose from, and that no fair challenge cuts into the second for a good call.
-- Only tested: saving and loading the logbook, and that the advice never denies a whistle that came
-  in the three seconds after a foul.
+- Only tested: that of two whistles for one foul the first is the one that's timed, that the advice never
+  denies a whistle that came in the three seconds after a foul, and saving and loading the logbook.
 
 **No whistle changes Poor position.**
 
@@ -119,12 +121,11 @@ values and draws their answers is only tested, by reading it back. A tick is a t
 
 **The guide and the suggested route stay off the court, and never move faster than the trainee may.**
 
-- Proved: your run, the guide's and the suggestion are the same type, `Route`. In each tick, every
-  Route keeps a metre outside one line, moves at most 20 cm and turns at most 9°. The guide starts
-  where you do, and so does a route that's suggested. That the suggestion sees more than you did is
-  checked on every call, or nothing is suggested.
+- Proved: you, the guide and the suggested route start on the same spot, and have the same limits. In
+  a tick, each stays a metre outside the lines, moves at most 20 cm and turns at most 9°.
+- Checked on every call: a route is suggested only if it sees more than you did.
 - Only tested: that your controls can reach that running speed, and that the route on the map goes
-  round the corner.
+  round the corner. The turning keys and buttons are slower than the limit, at 5° a tick.
 
 **The guide has no hindsight.**
 
@@ -135,11 +136,11 @@ values and draws their answers is only tested, by reading it back. A tick is a t
 
 **Kept up is the share of a play within 3 m of the guide, and showing the guide changes no figure.**
 
-- Proved: Kept up is that share of the guide's ticks, measured along the track and rounded down. There's
-  a way to run exactly when you're further off, and a step that way takes you nearer. The count under
-  Poor position is of the incidents that were visible to the guide and not to you.
-- Proved: a new logbook entry has the Kept up that it's given, and whether the play was guided, with
-  the same totals either way. The unguided plays are exactly the entries that aren't marked as guided.
+- Proved: Kept up is that share of the play's ticks, measured along the track and rounded down. The cue
+  to run left or right applies exactly when you're further off, and a step that way takes you nearer.
+  "The guide saw", under Poor position, counts the incidents that were visible to it and not to you.
+- Proved: the logbook records the Kept up that it's handed, and whether the play was guided. The plays
+  that it picks out as unguided are exactly those that aren't marked as guided.
 - Only tested: the switch, the marker, the advice, the logbook's sentence and old entries, and that a
   guided play gets the same figures and fading. No rule that marks a play is told of the switch.
   The word to run is drawn behind the players, and is tested to be clear of the shout on four screens.
@@ -148,7 +149,7 @@ values and draws their answers is only tested, by reading it back. A tick is a t
 
 - Tested on all 2,997 plays, and not proved: it's set for every foul but the eleven named above. For each
   of those, no clear view can be reached half a second early, and it stands from the first tick at which
-  one can. That being set never costs it the sight of a foul is proved, as "No route would have seen more".
+  one can. It never gives up seeing a foul to be set: see "No route would have seen more", below.
 - Tested on samples: the level line on the chart, the marker in a replay, that it goes back to the guide,
   and that a foul which you see on the run is still a good call.
 
@@ -160,23 +161,25 @@ values and draws their answers is only tested, by reading it back. A tick is a t
 
 **In every play, some route that the trainee may run sees every incident.**
 
-- Checked on every call: a play is offered only if a Route from the start sees all its incidents,
+- Checked on every call: a play is offered only if a route from the start sees all its incidents,
   and otherwise it's drafted again. That no play gets past this check is proved.
-- Tested on all 2,997 plays: that a draft is found, and that a slow search agrees. A checksum keeps
-  the 2,990 as they were in the first version, and the other seven are run with the trainee's controls.
+- That route knows what's coming, and needs no time to react, so a person may not be able to match it.
+  In Club 352, setting off a twentieth of a second after Start is too late for the first foul.
+- Tested on all 2,997 plays: that a draft is found, and that a slow search agrees. Only the seven
+  replaced plays are run with the trainee's controls. A checksum keeps the rest as they first were.
 
 **"No route would have seen more" is true when it's said.**
 
-- Proved: no Route from your starting spot sees more than the suggestion, or than you did if there's
-  no suggestion. That takes for granted that the play has at most 20 incidents, each a second or more
-  after the last or the start and none after the end, and that turning toward one brings it into view.
+- Proved: no route from your starting spot sees more than the suggestion, or than you did if there's
+  no suggestion. The proof assumes that turning toward an incident brings it into view, and that a play
+  has at most 20, a second or more apart, with none in its first second or after its end.
 - Tested on all 2,997 plays: that those things hold, and that a slow search of every step agrees.
 
-**Players who are hidden from your spot fade, and nothing goes by undrawn.**
+**Players who are hidden from your spot fade, and a stall doesn't skip the play ahead.**
 
-- Proved: a player is marked hidden exactly when she's out of view or behind another at that tick,
+- Proved: a player is marked hidden exactly when her middle is out of view or behind another player,
   unless she's in a visible incident of the last 0.6 s. A flash is only ever on a visible incident.
-  The step that's worked out for a frame is at most two ticks, however long the browser stalls.
+  The step from one frame to the next is at most a tenth of a second, however long the browser stalls.
 - Only tested: that a flash appears at all, and that the play moves by that step. The fading itself is
   tested at one moment of one play, with and without the guide, in the umpire's view, on the map and
   in the debrief. That reads the opacity that Chromium works out for each player, and not the pixels.
