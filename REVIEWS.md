@@ -60,3 +60,61 @@ These follow the rules as README.md gives them, but could hurt a trainee.
 5. **A slow whistle after a fair challenge costs her twice.** In National 14, stand still and whistle for
    the foul at 3.35 s. At 5.20 s it's late. At 5.25 s it's a miss and a wrong guess. A fair challenge
    shortens the wait for 5,332 of the 14,985 fouls.
+
+## 2027-01-08, second review, at 3c399d4
+
+Two more bugs: a right whistle that's marked as a wrong guess, and a small one in the replay. The code
+hasn't changed since the review above, so its findings stand, and aren't repeated here.
+
+### What I tried
+
+The first line was worked out from the positions in all 2,997 plays. The rest, and each example below,
+was on the built page in Chromium, with touch by emulation.
+
+- Whether what's acted out matches how it's marked: the gap through the whole of every fair challenge,
+  how soon a foul follows one, the post in the line of sight, and flashes that leave the picture.
+- Space held down, Caps Lock, Shift, a right click while running, keys after pressing the map or the
+  margin, and the same whistle at 10, 30 and 144 frames a second. Choosing a play on a slow processor.
+- In the debrief: stopping a replay, the arrow keys, sorting, zooming, and swiping over the map.
+- Storage refused, and storage full and then freed. Both warn, and the second loses nothing. The 51st
+  entry, sorting the logbook, the play after 999, and reloading in a play.
+- A running play at 190 sizes, with a mouse and with touch, and one with large text. None scrolled.
+
+### Bugs, worst first
+
+1. **Some "fair" challenges turn into the help's own definition of obstruction, and whistling is marked wrong.**
+   - Input: in Club 1, stand still, and whistle at 18.85 s. Green C puts her arms up at 18.05 s, 1.35 m
+     from Gold C, who has the ball. She then runs in with them still up, and at 18.55 s is 0.71 m away,
+     in plain view.
+   - Right answer: either she stays 0.9 m off while her arms are up, or the whistle is a good call. The
+     help says to whistle for "arms up over the ball from closer than 0.9 m", and the fouls that count
+     are acted from 0.75 m. README.md says that every foul acted out is an incident.
+   - What it did: "A fair challenge by Green C", "Wrong guess", and 1 under Guesses. The same happens in
+     Schools 78 (0.70 m at 24.40 s, whistle at 24.70 s) and National 58 (0.70 m at 30.90 s, whistle at
+     31.20 s). At National there's no flash to go by, and she's told to "Read the arms and the gap".
+   - How often: 128 of the 2,670 fair obstructions come within 0.9 m with the arms fully up and the ball
+     still held. That lasts about a tenth of a second, and the arms then drop over 0.3 s. Also, 239 of the
+     6,321 fair pushes come as close as a contact foul (0.85 m) at full stretch, though nobody reels.
+
+2. **Stopping a build-up early switches the debrief to the incident before.**
+   - Input: let Schools 1 run out, and press incident 4, at 23.50 s. Press "Replay the build-up", then
+     "Stop" half a second later, and then "Replay the build-up" again.
+   - Right answer: incident 4 stays chosen, and its build-up plays again. She stopped to look at the
+     lead-up to that foul, and chose no other.
+   - What it did: on Stop, at 21.00 s, the heading changed to incident 3's, "View blocked. Contact by
+     Green C on Gold C". The second replay was of incident 3, and ended at 18.70 s. National 1 does the
+     same from incident 3 to 2.
+
+### For the owner to decide
+
+1. **A prompt whistle for a fair challenge can be put down to the next foul.** In National 6, stand still
+   and whistle at 14.75 s, a second after Green C's fair push in plain view. It's rightly a wrong guess,
+   but the reason given is "Too early: the foul hadn't happened yet", and the fair challenge is never
+   mentioned. That can happen to a whistle 0.8 to 1 s after 1,113 fair challenges, 930 of them at National.
+2. **She can be praised for not whistling, and marked down for whistling, over one foul.** In Schools 1,
+   stand still and whistle at 18.60 s. The table says "Too early", for the foul at 18.70 s, while that
+   foul's advice says "You were right not to whistle for what you couldn't see".
+3. **The post hides nothing by the rules, but is drawn solid.** In Club 307, let the play run out and look
+   at incident 3. The suggested route's close-up has the post across the gap. By my count that's so for
+   one other suggestion, in Club 550 at 22.65 s. For 551 fouls, some spot near the end of the track has
+   the post on the sightline and counts as clear, so a miss from there is "Missed in plain view".
