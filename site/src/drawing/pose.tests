@@ -1,5 +1,6 @@
 import ../rules/ball { ball_at }
-import ../rules/drill { Drill }
+import ../rules/drill { Drill, Level }
+import ../rules/script { Script }
 import ../rules/sight { body_radius }
 
 test "in a contact a hand reaches the other player, and in a fair challenge none does" (
@@ -29,5 +30,46 @@ test "a player reels from a foul and not from a fair challenge, and an obstructi
     expect (reel > 10.0) == not challenge.is_fair
     hands = Pose(attack, challenge.by, ball_at(attack, time), time).hands
     expect hands.all(hand => (hand.height > 180.0) == (challenge.foul == :obstruction))
+  }
+}
+
+fn pose_at(attack: Play, player: Player, time: F64) -> Pose {
+  Pose(attack, player, ball_at(attack, time), time)
+}
+
+// The same play, with everyone in the same places, but with these challenges.
+fn with_challenges(attack: Play, challenges: List<Challenge>) -> Play {
+  Play { ..attack, plan: Script { ..attack.plan, challenges } }
+}
+
+fn is_at_full_stretch(attack: Play, challenge: Challenge, time: F64) -> Bool {
+  height = if challenge.foul == :contact { 130.0 } else { 200.0 }
+  hands = pose_at(attack, challenge.by, time).hands
+  sides.all(side => hands.any(hand => (hand.height - height - side * 5.0).abs() < 0.001))
+}
+
+fn gap_at(attack: Play, challenge: Challenge, time: F64) -> Vector {
+  place_at(attack, challenge.by.opponent(), time) - place_at(attack, challenge.by, time)
+}
+
+// In Club 3 it's a push, and the two have parted again to 1.04 m by tick 513.
+test "a fair challenger who runs in has her arms down by then, and keeps them down" {
+  (level, number, close) = each(
+    (Level.club, 1, 370),
+    (Level.club, 3, 510),
+    (Level.schools, 78, 488),
+    (Level.national, 58, 618),
+  )
+  attack = Play(Drill { level, number })
+  challenge = attack.plan.challenges.last_where(it => it.tick < close) else panic("no challenge")
+  expect challenge.is_fair and gap_at(attack, challenge, F64(close)).length() < 90.0
+  for tick in challenge.tick..=challenge.tick + 6 {
+    expect is_at_full_stretch(attack, challenge, F64(tick))
+  }
+
+  unchallenged = with_challenges(attack, [])
+  for tick in close..=close + 10 {
+    expect pose_at(attack, challenge.by, F64(tick))
+      == pose_at(unchallenged, challenge.by, F64(tick))
   }
 }

@@ -1,4 +1,4 @@
-import test_tabs { BrowserTab, css, role }
+import test_tabs { BrowserTab, css, role, wait }
 import ../helpers {
   debrief_of_play, debrief_of_play_12, finish_play, numbers_in, open_page, start_play,
 }
@@ -82,6 +82,29 @@ test "a whistle for a fair challenge is a wrong guess, and isn't put down to the
 
   tab.click("How it works")
   expect tab.has_text(role(:dialog), "or until the next fair challenge if that comes sooner")
+}
+
+test "a fair challenger's arms come down before she runs in, in the play and in its replay" {
+  set_time_limit(180s)
+
+  // An obstruction at full stretch has a hand 205 cm up. Green C's challenge is at 18.05 s.
+  stretching = css(`[aria-label^="Your view"] .athlete:has(.arms[d*=" -205.0"])`)
+  tab = open_page()
+  tab.click("Club")
+  tab.click("Start the play")
+  wait(18.3s)
+  expect tab.texts(stretching) == ["C"]
+  wait(200ms)
+  expect tab.count(stretching) == 0
+
+  finish_play(tab, [350ms], length: 16s)
+  expect tab.texts(css(".tally .total")) == ["0", "3", "2", "1"]
+  expect tab.texts(css(".calls tbody tr:has(.lesson-guess)"))
+    == ["A fair challenge by Green C 18.85 s – – Wrong guess"]
+  tab.type("Replay time", "367")
+  expect tab.texts(stretching) == ["C"]
+  tab.type("Replay time", "370")
+  expect tab.count(stretching) == 0
 }
 
 test "a lucky guess is poor position too, in the debrief and in the new logbook entry" {
