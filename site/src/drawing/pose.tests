@@ -1,5 +1,5 @@
 import ../rules/ball { ball_at }
-import ../rules/drill { Drill, Level }
+import ../rules/drill { Drill, Level, last_play_number }
 import ../rules/script { Script }
 import ../rules/sight { body_radius }
 
@@ -71,5 +71,52 @@ test "a fair challenger who runs in has her arms down by then, and keeps them do
   for tick in close..=close + 10 {
     expect pose_at(attack, challenge.by, F64(tick))
       == pose_at(unchallenged, challenge.by, F64(tick))
+  }
+}
+
+// Four times a tick from before a challenge until after it, and the time in each tick at which the
+// two are nearest, since they could brush past each other between any two of the others.
+fn times_around(attack: Play, challenge: Challenge) -> List<F64> {
+  var times = List<F64>()
+  for tick in challenge.tick - 4..challenge.tick + 18 {
+    from = gap_at(attack, challenge, F64(tick))
+    step = gap_at(attack, challenge, F64(tick + 1)) - from
+    nearest = if step.length() == 0.0 { 0.0 } else { -from.along(step) / step.along(step) }
+    times.extend([0.0, 0.25, 0.5, 0.75, nearest.clamp(0.0, 1.0)].map(share => F64(tick) + share))
+  }
+
+  times
+}
+
+test "in no play is a fair challenge acted from closer than 0.9 m, or taken up again afterward" {
+  set_time_limit(300s)
+  attack = Play(Drill { level: each(Level.all), number: each(1..=last_play_number) })
+  unchallenged = with_challenges(attack, [])
+  for challenge in attack.plan.challenges.filter(it => it.is_fair) {
+    times = times_around(attack, challenge)
+    close = times.filter(time => gap_at(attack, challenge, time).length() < 90.0)
+    for time in times.filter(time => close.any(it => it <= time)) {
+      expect pose_at(attack, challenge.by, time) == pose_at(unchallenged, challenge.by, time)
+    }
+
+    // The arms aren't kept fair by never putting them up. She makes the same move as in a foul for
+    // 0.3 s, and to the end unless the two come close.
+    fouling = with_challenges(attack, [Challenge { ..challenge, is_fair: false }])
+    for time in times.filter(time => time <= F64(challenge.tick + 6) or close.is_empty()) {
+      expect pose_at(attack, challenge.by, time) == pose_at(fouling, challenge.by, time)
+    }
+  }
+}
+
+test "a foul is at full stretch for half a second, and is over 0.3 s later" (drill: Drill) {
+  attack = Play(drill)
+  unchallenged = with_challenges(attack, [])
+  for foul in attack.plan.challenges.filter(it => not it.is_fair) {
+    for since in -4..=18 {
+      time = F64(foul.tick + since)
+      expect is_at_full_stretch(attack, foul, time) == (0 <= since <= 10)
+      expect (pose_at(attack, foul.by, time) != pose_at(unchallenged, foul.by, time))
+        == (-2 < since < 16)
+    }
   }
 }
