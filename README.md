@@ -69,6 +69,9 @@ The brief left these to be decided, and no umpire has checked them.
 - An incident is a contact or an obstruction. It's judged at one moment, at the middle of the gap
   between its two players, though it's acted for over half a second. So a whistle for a foul that was
   blocked at that moment is a guess, even if the foul came into the clear just after.
+- A fair challenge is the same move as its foul, made from 1.35 m, and is at full stretch for at least
+  0.3 s. If the two then come closer than 0.9 m, the challenger's arms are down by that time, as if she
+  had made no challenge, and they stay down. That goes for pushes too, and changes nobody's position.
 - Sight is worked out from above. Each player is a disc 50 cm wide, and the two in an incident can
   hide it too. The ball and the post hide nothing.
 - A foul waits for its whistle for three seconds, or until the moment of the next fair challenge,
@@ -113,6 +116,13 @@ incident and no fair challenge is. A tick is a twentieth of a second.
   to choose from, and that no fair challenge cuts into the second for a good call.
 - Only tested: that of two whistles for one foul the first is the one that's timed, that the advice never
   denies a whistle that came in the three seconds after a foul, and saving and loading the logbook.
+
+**No fair challenge is acted from closer than 0.9 m.**
+
+- Tested on all 2,997 plays, between ticks too, and not proved: from the time that the two are that
+  close, the challenger's pose is the one that she'd have with no challenge. For 0.3 s after its moment
+  it's the same as in a foul, and it's so to the end if they never come that close.
+- Tested on samples: that a foul is acted in full, and that a play and its replay draw the lowered arms.
 
 **No whistle changes Poor position.**
 

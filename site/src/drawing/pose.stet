@@ -10,6 +10,10 @@ const wind_up_ticks = 2.0
 const held_ticks = 10.0
 const recovery_ticks = 6.0
 
+// From closer than this, in centimetres, the move would be a foul. So a fair one may be cut short.
+const closest_fair_gap = 90.0
+const least_held_ticks = 6.0
+
 // A point of the body, by how far it is from where the player stands and how high, in centimetres.
 pub data Joint { offset: Vector = Vector {}, height: F64 }
 
@@ -31,7 +35,7 @@ pub fn Pose.new(attack: Play, player: Player, in_play: Ball, time: F64) -> Pose 
   for challenge in attack.plan.challenges {
     if challenge.by.pair != player.pair { continue }
     toward = (place_at(attack, player.opponent(), time) - place).resized(1.0)
-    pose.act(challenge, player, toward, time - F64(challenge.tick))
+    pose.act(attack, challenge, player, toward, time - F64(challenge.tick))
   }
 
   pose
@@ -56,9 +60,16 @@ fn running(facing: Vector, velocity: Vector, phase: F64) -> Pose {
 }
 
 // `since` is the time since the challenge's own tick.
-fn Pose.act(edit self, challenge: Challenge, player: Player, toward: Vector, since: F64) {
+fn Pose.act(
+  edit self,
+  attack: Play,
+  challenge: Challenge,
+  player: Player,
+  toward: Vector,
+  since: F64,
+) {
   if player == challenge.by {
-    effort = effort_at(since)
+    effort = min(effort_at(since), most_effort_at(attack, challenge, since))
     (reach, height) = match challenge.foul {
       :contact => (68.0, 130.0)
       :obstruction => (52.0, 200.0)
@@ -77,6 +88,29 @@ fn Pose.act(edit self, challenge: Challenge, player: Player, toward: Vector, sin
 // This goes from 0 to 1 and back, and first reaches 1 at the challenge's tick.
 fn effort_at(since: F64) -> F64 {
   min(1.0 + since / wind_up_ticks, 1.0 - (since - held_ticks) / recovery_ticks).clamp(0.0, 1.0)
+}
+
+// A fair challenger lowers her arms in the time that she has before the two come too close.
+fn most_effort_at(attack: Play, challenge: Challenge, since: F64) -> F64 {
+  if not challenge.is_fair { return 1.0 }
+  too_close = first_tick_too_close(attack, challenge) else return 1.0
+
+  // The players are drawn between ticks, so they may be too close at any time after the one before.
+  down = too_close - 1.0
+  ((down - since) / max(down - least_held_ticks, 1.0)).clamp(0.0, 1.0)
+}
+
+// This counts from the challenge's own tick, and looks only as far as the move would last.
+fn first_tick_too_close(attack: Play, challenge: Challenge) -> F64? {
+  var since = -wind_up_ticks
+  while since <= held_ticks + recovery_ticks {
+    time = F64(challenge.tick) + since
+    gap = place_at(attack, challenge.by.opponent(), time) - place_at(attack, challenge.by, time)
+    if gap.length() < closest_fair_gap { return since }
+    since += 1.0
+  }
+
+  none
 }
 
 fn Pose.reach_for(edit self, target: Joint, spread: F64, share: F64) {
