@@ -1,4 +1,4 @@
-import test_tabs { BrowserTab, css, role, wait }
+import test_tabs { BrowserTab, css, open_blank_tab, role, wait }
 import ../helpers {
   debrief_of_play, debrief_of_play_12, finish_play, numbers_in, open_page, start_play,
 }
@@ -179,4 +179,38 @@ test "the debrief says which of the fouls that she couldn't see the guide saw, a
     "13.55 s: didn't see that one either",
     "29.85 s: saw it, from 18.2 m to your right along the track",
   ]
+}
+
+test "every heading and cell of the table of calls is whole, without scrolling sideways" {
+  set_time_limit(300s)
+  tab = open_blank_tab()
+  if each(true, false) { tab.add_touch_screen() }
+  tab.visit("/")
+  tab.set_frame_rate(10)
+  tab.click("Start the play")
+  finish_play(tab, [18.6s])
+
+  for width in [320, 768, 820, 844, 1024, 1180, 1280] {
+    tab.resize(width, 390)
+    expect tab.texts(css(".calls tbody tr"))[2..] == [
+      "Too early: the foul hadn't happened yet 18.60 s – – Wrong guess",
+      "3. Contact by Green C on Gold C 18.70 s Blocked – View blocked",
+      "4. Contact by Green WD on Gold WA 23.50 s Clear – Missed in plain view",
+    ]
+    expect not tab.overflows_horizontally(css("html"))
+    expect not tab.overflows_horizontally(role(:region, "Incidents and whistles"))
+    for place in 1..=5 {
+      for row in 1..=5 {
+        cell = css(".calls tbody tr:nth-of-type({row}) > :nth-child({place})")
+        box = tab.bounding_box(cell)
+        expect 0.0 <= box.x < box.x + box.width <= F64(width)
+        expect not tab.overflows_horizontally(cell)
+      }
+
+      // On a narrower screen each row is a card, whose cells have their headings in them.
+      if width > 768 {
+        expect not tab.overflows_horizontally(css(".calls thead th:nth-child({place}) span"))
+      }
+    }
+  }
 }
