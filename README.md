@@ -30,7 +30,7 @@ Each has a button too, for touch screens. A play fits the screen without scrolli
 or 568 × 280, and at 760 × 360 your view is at least 500 px wide. A double tap that starts a play is
 one tap, and the debrief ignores taps for its first half second. The browser keeps a logbook of your
 last 50 plays, with their totals but not their debriefs. The first screen may scroll down, but its three
-levels and every column of the logbook fit any width from 320 px.
+levels and every column of the logbook fit any width from 320 px, as does the debrief's table.
 
 ## Keeping up with play
 

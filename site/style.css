@@ -22,5 +22,8 @@
 .lesson-guess { --lesson: #d3a6ff; }
 .verdict { color: var(--lesson); font-weight: 600; }
 
+/* Each column is as wide as its words, so that none is cut short and a table is no wider than the page. */
+.data-table table { table-layout: auto; min-width: 0; }
+
 /* The map's zoom buttons would otherwise cover the corner that the umpire runs round. */
 :has(> button[aria-label="Zoom in"]) { inset: 0.5rem auto auto 0.5rem; }

@@ -27,14 +27,15 @@ def check_table(tab, rows):
             expect_equal((width, has_touch, tab.evaluate(CUT_OFF)), (width, has_touch, []))
 
 
-# Whistling twice a second all through a play gives the longest table, with every kind of wrong guess.
+# Whistling twice a second all through a National play gives the longest table, with every kind of wrong guess.
 with open_page() as tab:
+    tab.evaluate("[...document.querySelectorAll('button')].find(it => it.textContent.includes('National')).click()")
     tab.click("button.start")
-    for _ in range(61):
+    for _ in range(73):
         tab.key_down(" ", "Space")
         tab.key_up(" ", "Space")
         tab.run_for(500)
     tab.run_for(1000)
-    check_table(tab, rows=61)
+    check_table(tab, rows=73)
     tab.click(".debrief button.primary")
     check_table(tab, rows=1)

@@ -5,3 +5,8 @@ h1 { display: flex; align-items: center; gap: 0.4rem; color: var(--primary); fon
 @media (max-height: 32rem) and (orientation: landscape) {
   header { height: 2.5rem; }
 }
+
+/* On a touch screen the buttons are bigger, and a scroll bar may take some of the width too. */
+@media (width < 22rem) {
+  header { gap: 0.25rem; }
+}

@@ -20,7 +20,7 @@ Call is fields.Fields
 
 pub view CallsTable(attack: Play, marked: Review) {
   live columns = [
-    column("event", "What happened", width: 360),
+    column("event", "What happened", cell_class: "wrap"),
     column("tick", "Time", numeric: true),
     column("seen", "Your view"),
     column("reaction", "Whistle after", numeric: true),

@@ -1,8 +1,5 @@
 .progress { margin-block: 1.5rem; padding-top: 1.5rem; border-top: 1px solid var(--border); }
 
-/* Each column is as wide as its figures, so that the table is no wider than the page. */
-.progress :global(table) { table-layout: auto; min-width: 0; }
-
 /* Nine columns have to squeeze into these widths. Below them, each row becomes a card. */
 @media (48rem < width < 72rem) {
   .progress :global(:is(th, td)) { padding-inline: 0.375rem; font-size: 0.85rem; }
