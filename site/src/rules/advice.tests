@@ -1,7 +1,10 @@
+import ../helpers { idle_run }
+import ./attempt { Attempt }
+import ./controls { Controls }
 import ./court { Point }
-import ./drill { Drill }
+import ./drill { Drill, Level }
 import ./players { defender }
-import ./review { Review }
+import ./review { Lesson, Review }
 import ./route { Route }
 import ./script { Challenge, Script }
 import ./sight { Sight }
@@ -79,6 +82,42 @@ test "a trainee who couldn't see an incident is never told to whistle for it" {
     == "You were right not to whistle for what you couldn't see."
   expect with_no_strays(Finding { sight: unseen, reaction: 30 })
     == "You whistled after 1.50 s without having seen it, so that was a guess. It counts under both Poor position and Guesses."
+}
+
+// What a trainee who stands still is told of her whistle for one incident, and her four totals.
+fn after_presses(level: Level, number: Int, presses: List<Int>, index: Int) -> (Text, List<Int>) {
+  attack = Play(Drill { level, number })
+  var trainee = Attempt()
+  for tick in presses {
+    trainee.advance(attack, Controls(), F64(tick) - trainee.time)
+    _ = trainee.whistle()
+  }
+
+  marked = Review(attack, idle_run(attack), trainee.whistles)
+  said = about_whistle(attack.incidents[index], marked.findings[index], marked.strays)
+  (said, Lesson.all.map(lesson => marked.count(lesson)))
+}
+
+test "a whistle just before an unanswered foul is named in its advice" {
+  // The first foul is at tick 139, in plain view.
+  expect after_presses(:schools, 1, [138, 146], 0)
+    == ("Your whistle at 6.90 s came before it, so it doesn't count.", [0, 1, 3, 1])
+  expect after_presses(:schools, 1, [128, 146], 0) == ("You whistled after 0.35 s.", [1, 1, 2, 1])
+
+  // The third is at tick 374, and is blocked.
+  expect after_presses(:schools, 1, [354], 2).0
+    == "Your whistle at 17.70 s came before it, so it doesn't count."
+  expect after_presses(:schools, 1, [354, 372], 2).0
+    == "Your whistle at 18.60 s came before it, so it doesn't count."
+  expect after_presses(:schools, 1, [353], 2).0
+    == "You were right not to whistle for what you couldn't see."
+
+  // This foul is at tick 67, and a fair challenge comes at 105.
+  expect after_presses(:national, 14, [60, 105], 0)
+    == (
+      "Your whistle at 5.25 s doesn't count for it, since a fair challenge had come by then.",
+      [0, 3, 3, 2],
+    )
 }
 
 test "advice never says that a trainee didn't whistle in the three seconds after a foul if she did" (

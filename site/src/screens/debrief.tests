@@ -84,6 +84,22 @@ test "a whistle for a fair challenge is a wrong guess, and isn't put down to the
   expect tab.has_text(role(:dialog), "or until the next fair challenge if that comes sooner")
 }
 
+test "a whistle just too early is named in the advice, and the help says why a second press is lost" {
+  set_time_limit(180s)
+  tab = start_play()
+  finish_play(tab, [6.9s, 7.3s])
+  expect tab.texts(css(".tally .total")) == ["0", "1", "3", "1"]
+  expect tab.texts(css(".account p")) == [
+    "You had a clear view from 10.2 m. Your whistle at 6.90 s came before it, so it doesn't count.",
+  ]
+
+  tab.click("How it works")
+  expect tab.has_text(
+    role(:dialog),
+    "A second press within half a second is part of the same whistle.",
+  )
+}
+
 test "a fair challenger's arms come down before she runs in, in the play and in its replay" {
   set_time_limit(180s)
 
