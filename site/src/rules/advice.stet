@@ -66,6 +66,11 @@ fn side(amount: Int) -> Text {
 }
 
 pub fn about_whistle(incident: Incident, finding: Finding, strays: [Size]) -> Text {
+  // She's never told that she didn't whistle, if she guessed from a second before to three after.
+  claim if strays.any(tick => -20 <= tick - incident.tick <= 60) {
+    result.starts_with("You whistled after ") or result.starts_with("Your whistle at ")
+  }
+
   ticks = finding.reaction else return about_no_answer(incident, finding, strays)
   match finding.verdict() {
     :late => "You whistled after {seconds(ticks)}. Aim for a second or less."

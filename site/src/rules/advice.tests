@@ -120,7 +120,7 @@ test "a whistle just before an unanswered foul is named in its advice" {
     )
 }
 
-test "advice never says that a trainee didn't whistle in the three seconds after a foul if she did" (
+test "advice never says that a trainee didn't whistle for a foul if she guessed near it" (
   drill: Drill,
   is_facing_away: Bool,
 ) {
@@ -132,8 +132,11 @@ test "advice never says that a trainee didn't whistle in the three seconds after
     for index, incident in attack.incidents {
       said = about_whistle(incident, marked.findings[index], marked.strays)
       is_denied = said.contains("didn't whistle") or said.contains("not to whistle")
-      expect is_denied == not (incident.tick <= tick <= incident.tick + 60)
-      if not is_denied and marked.findings[index].reaction is none {
+      is_early = incident.tick - 20 <= tick < incident.tick and marked.strays.has(tick)
+      expect is_denied == not (is_early or incident.tick <= tick <= incident.tick + 60)
+      if is_early {
+        expect said == "Your whistle at {seconds(tick)} came before it, so it doesn't count."
+      } else if not is_denied and marked.findings[index].reaction is none {
         expect said.starts_with("Your whistle at {seconds(tick)} doesn't count for it")
         expect attack.plan.challenges.any(it => it.is_fair and incident.tick < it.tick <= tick)
       }
