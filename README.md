@@ -80,6 +80,9 @@ The brief left these to be decided, and no umpire has checked them.
   really was for the foul is a wrong guess once a fair challenge has come, and the foul goes unanswered.
 - A whistle for an incident that you couldn't see, or for none, is a guess. A second press within
   half a second is part of the same whistle.
+- A wrong guess in the second before a foul is listed as "Too early". That has a limit too: it's so even
+  just after a fair challenge, which the whistle may really have been for. If the foul goes unanswered,
+  its advice names the last such whistle, unless it names one that came after a fair challenge ended the wait.
 - An incident that you couldn't see is poor position, whether or not you whistled. So a lucky guess
   counts once under Poor position and once under Guesses. A logbook entry keeps the totals that it
   was saved with, so an older one may have a lucky guess under Guesses alone.
@@ -114,8 +117,10 @@ incident and no fair challenge is. A tick is a twentieth of a second.
   the last whistle. Any other press is dropped, even if a foul came in between.
 - Tested on all 2,997 plays: that incidents are over three seconds apart, so a whistle never has two
   to choose from, and that no fair challenge cuts into the second for a good call.
-- Only tested: that of two whistles for one foul the first is the one that's timed, that the advice never
-  denies a whistle that came in the three seconds after a foul, and saving and loading the logbook.
+- Proved: if a wrong guess came in the second before a foul, or the three after, that foul's advice speaks
+  of a whistle of yours, and doesn't say that you didn't whistle. Which whistle it names is only tested.
+- Only tested: that of two whistles for one foul the first is the one that's timed, and saving and loading
+  the logbook.
 
 **No fair challenge is acted from closer than 0.9 m.**
 

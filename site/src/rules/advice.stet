@@ -80,9 +80,11 @@ pub fn about_whistle(incident: Incident, finding: Finding, strays: [Size]) -> Te
 }
 
 fn about_no_answer(incident: Incident, finding: Finding, strays: [Size]) -> Text {
-  // Only a fair challenge can have kept so early a whistle from answering it, as Review claims.
+  // Only a fair challenge can have kept a whistle in this time from answering it, as Review claims.
   if strays.first_where(tick => 0 <= tick - incident.tick <= answer_limit) is some(tick) {
     "Your whistle at {seconds(tick)} doesn't count for it, since a fair challenge had come by then."
+  } else if strays.last_where(tick => is_too_early(tick, incident)) is some(tick) {
+    "Your whistle at {seconds(tick)} came before it, so it doesn't count."
   } else if finding.sight == :clear {
     "You didn't whistle in the three seconds after it."
   } else {
@@ -90,9 +92,13 @@ fn about_no_answer(incident: Incident, finding: Finding, strays: [Size]) -> Text
   }
 }
 
+fn is_too_early(whistle: Size, incident: Incident) -> Bool {
+  0 < incident.tick - whistle <= ticks_per_second
+}
+
 // What may have prompted a whistle that answered no incident.
 pub fn about_stray(attack: Play, tick: Size) -> Text {
-  if attack.incidents.any(incident => 0 < incident.tick - tick <= ticks_per_second) {
+  if attack.incidents.any(incident => is_too_early(tick, incident)) {
     return "Too early: the foul hadn't happened yet"
   }
 

@@ -19,7 +19,7 @@ pub view Help(on.close) {
       <p>
         "Play runs on after your whistle. A whistle is on time for one second after a foul. It then counts "
         "as late for two more, or until the next fair challenge if that comes sooner, even one that you "
-        "couldn't see. After that it's a guess."
+        "couldn't see. After that it's a guess. A second press within half a second is part of the same whistle."
       </p>
       <h3>"What counts as seen"</h3>
       <p>
