@@ -65,6 +65,29 @@ test "a replay stops at its incident, or wherever it's interrupted" {
   expect numbers_in(tab, ".chart .now", "d")[0] == 330.0
 }
 
+test "pressing the number of the incident that's already chosen goes to its moment" {
+  set_time_limit(300s)
+  tab = debrief_of_play(1, [])
+  tab.click("Replay it all")
+  wait(31s)
+  expect tab.texts(css(".clock")) == ["30.50 s"]
+  tab.click("Incident 4")
+  expect tab.texts(css(".clock")) == ["23.50 s"]
+  expect tab.texts(css("figcaption"))
+    == ["Your view, close up", "From the suggested route, close up"]
+
+  tab.type("Replay time", "22")
+  expect tab.texts(css(".clock")) == ["1.10 s"]
+  tab.click("Incident 1")
+  expect tab.texts(css(".clock")) == ["6.95 s"]
+
+  tab.click("Replay the build-up")
+  wait(1s)
+  expect tab.is_visible("Stop")
+  tab.click("Incident 1")
+  expect tab.texts(css(".clock")) == ["6.95 s"] and not tab.is_visible("Stop")
+}
+
 test "the chart draws the trainee's own run, and a suggestion that's no faster" {
   set_time_limit(180s)
   tab = start_play()
