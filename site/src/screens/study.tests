@@ -1,4 +1,4 @@
-import test_tabs { css, role, wait }
+import test_tabs { BrowserTab, css, open_blank_tab, role, wait }
 import ../helpers { debrief_of_play, debrief_of_play_12, finish_play, numbers_in, start_play }
 import ../rules/court { last_spot, place_of }
 import ../rules/drill { Drill }
@@ -86,6 +86,52 @@ test "pressing the number of the incident that's already chosen goes to its mome
   expect tab.is_visible("Stop")
   tab.click("Incident 1")
   expect tab.texts(css(".clock")) == ["6.95 s"] and not tab.is_visible("Stop")
+}
+
+const fouls_in_schools_1 = [139, 249, 374, 470]
+
+// The clock, the chosen incident, and whether a replay is running.
+fn shown_by(tab: BrowserTab) -> (Text, Text, Bool) {
+  (tab.texts(css(".clock"))[0], tab.name_of(css("[aria-selected=true]")), tab.is_visible("Stop"))
+}
+
+test "whatever came before, a number ends any replay and goes to its moment, however it's pressed" {
+  set_time_limit(300s)
+  tab = open_blank_tab()
+  ways: List<Text> = each(["mouse", "enter", "space"], ["touch"])
+  if ways.has("touch") { tab.add_touch_screen() }
+  tab.visit("/")
+  tab.set_frame_rate(10)
+  tab.click("Start the play")
+  finish_play(tab, [])
+  wait(1s)
+
+  // Every number is pressed with the first incident chosen, and with itself chosen.
+  for way in ways {
+    for index, tick in fouls_in_schools_1 {
+      number = "Incident {index + 1}"
+      for before in ["the slider", "Replay the build-up", "Replay it all"] {
+        tab.type("Replay time", "{tick + 10}")
+        if before != "the slider" { tab.click(before) }
+        wait(600ms)
+        match way {
+          "mouse" => tab.click(number)
+          "touch" => tab.tap(number)
+          else => tab.press_in(number, way)
+        }
+
+        wait(200ms)
+        expect shown_by(tab) == (advice.seconds(tick), number, false)
+      }
+    }
+  }
+
+  // The empty part of the row of numbers isn't a number.
+  tab.type("Replay time", "22")
+  tab.point_at(css("[role=tablist]"), tab.bounding_box(css("[role=tablist]")).width - 5.0, 10.0)
+  tab.pointer_down()
+  tab.pointer_up()
+  expect shown_by(tab) == ("1.10 s", "Incident 1", false)
 }
 
 test "the chart draws the trainee's own run, and a suggestion that's no faster" {
