@@ -32,6 +32,9 @@ one tap, and the debrief ignores taps for its first half second. The browser kee
 last 50 plays, with their totals but not their debriefs. The first screen may scroll down, but its three
 levels and every column of the logbook fit any width from 320 px, as does the debrief's table.
 
+In the debrief, pressing an incident's number ends any replay and goes to its moment, even if it's the
+one that's already chosen.
+
 ## Keeping up with play
 
 - **The guide** is a marker on your track, and hides nobody. It starts where you do, and watches the

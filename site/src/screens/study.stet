@@ -1,4 +1,5 @@
 // The part of the debrief that goes through the incidents one at a time.
+import browser
 import icons { Icon }
 import extra/zoomable { Zoomable }
 import widgets/tabs
@@ -120,6 +121,13 @@ view Account(
     advice.about_whistle(@incident, @finding, marked.strays),
   ]
 
+  // The tabs only tell of a change, and an on.click round them doesn't hear their buttons. So this
+  // listens to the button itself, whose click comes from a finger, Enter and Space too.
+  fn choose_on_every_press(label: HTMLElement, index: Size) {
+    button = label.closest("[role=tab]") else panic("a label is inside its tab")
+    button.on_click(_ => on.choose(index))
+  }
+
   <tabs.Tabs
     id="incidents"
     aria-label="Incidents"
@@ -128,7 +136,7 @@ view Account(
     on.select={on.choose(value)}
   >
     view label(index) {
-      <span class="sr-only">"Incident "</span>
+      <span class="sr-only" on.mount={choose_on_every_press(element, index)}>"Incident "</span>
       <span class="counter lesson-{marked.findings[index].verdict().lesson.name}">
         "{index + 1}"
       </span>
