@@ -134,6 +134,24 @@ test "whatever came before, a number ends any replay and goes to its moment, how
   expect shown_by(tab) == ("1.10 s", "Incident 1", false)
 }
 
+test "stopping a build-up early keeps its incident, until the slider is moved" {
+  set_time_limit(180s)
+  tab = debrief_of_play(1, [])
+  tab.click("Incident 4")
+  tab.click("Replay the build-up")
+  wait(500ms)
+  tab.click("Stop")
+  expect tab.texts(css(".clock")) == ["21.00 s"]
+  expect tab.texts(css(".account h3")) == ["Missed in plain view. Contact by Green WD on Gold WA"]
+
+  tab.click("Replay the build-up")
+  expect shown_by(tab) == ("20.50 s", "Incident 4", true)
+  wait(4s)
+  expect shown_by(tab) == ("23.50 s", "Incident 4", false)
+  tab.type("Replay time", "420")
+  expect shown_by(tab) == ("21.00 s", "Incident 3", false)
+}
+
 test "the chart draws the trainee's own run, and a suggestion that's no faster" {
   set_time_limit(180s)
   tab = start_play()
