@@ -152,6 +152,47 @@ test "stopping a build-up early keeps its incident, until the slider is moved" {
   expect shown_by(tab) == ("21.00 s", "Incident 3", false)
 }
 
+// A tie goes to the earlier one.
+fn nearest_in_schools_1(tab: BrowserTab) -> Text {
+  now = tab.value("Replay time").to_int() else panic("the slider has a whole tick")
+  passed = [194, 311, 422].count(midway => midway < now)
+  "Incident {passed + 1}"
+}
+
+test "a build-up keeps its incident wherever it's stopped, and other moves choose the nearest" {
+  set_time_limit(300s)
+  tab = debrief_of_play(1, [])
+  for index, tick in fouls_in_schools_1 {
+    number = "Incident {index + 1}"
+    for length in [0s, 300ms, 1s, 2.5s] {
+      if length == 0s { tab.type("Replay time", "{tick + 10}") }
+      tab.click("Replay the build-up")
+      expect shown_by(tab) == (advice.seconds(tick - 60), number, true)
+      wait(length)
+      (clock, _, _) = shown_by(tab)
+      tab.click("Stop")
+      wait(200ms)
+      expect shown_by(tab) == (clock, number, false)
+    }
+  }
+
+  // This sets off with the last incident chosen, and is stopped just after it changes to the
+  // second.
+  tab.click("Replay it all")
+  for _ in 0..5 {
+    wait(2s)
+    expect shown_by(tab).1 == nearest_in_schools_1(tab)
+  }
+
+  tab.click("Stop")
+  expect shown_by(tab) == ("10.00 s", "Incident 2", false)
+  for tick in [0, 194, 195, 311, 312, 422, 423, 610] {
+    tab.click("Incident 2")
+    tab.type("Replay time", "{tick}")
+    expect shown_by(tab) == (advice.seconds(tick), nearest_in_schools_1(tab), false)
+  }
+}
+
 test "the chart draws the trainee's own run, and a suggestion that's no faster" {
   set_time_limit(180s)
   tab = start_play()
