@@ -33,7 +33,8 @@ last 50 plays, with their totals but not their debriefs. The first screen may sc
 levels and every column of the logbook fit any width from 320 px, as does the debrief's table.
 
 In the debrief, pressing an incident's number ends any replay and goes to its moment, even if it's the
-one that's already chosen.
+one that's already chosen. Stopping a build-up leaves the time where it is, and its incident chosen.
+The slider and "Replay it all" choose the nearest incident.
 
 ## Keeping up with play
 
@@ -203,7 +204,7 @@ incident and no fair challenge is. A tick is a twentieth of a second.
   in the debrief. That reads the opacity that Chromium works out for each player, and not the pixels.
 
 Nobody offside and no stepping with the ball are tested on all 2,997 plays. The ball, the poses, the
-controls, the advice, the drawings and the sizes of screen are tested on samples. The scenery was
+controls, the replays, the advice, the drawings and the sizes of screen are tested on samples. The scenery was
 only looked at.
 
 Pausing is tested when the tab is hidden, and when the window loses focus but stays on screen. A

@@ -23,16 +23,24 @@ pub view Study(attack: Play, run: Route, guide: Route, better: Route?, marked: R
   var time = time_of(attack, marked.findings.find_where(it => it.verdict() != :called) else 0)
   var replay_until: F64? = none
 
+  // A build-up belongs to its incident, running or stopped, even while the one before is nearer.
+  var building_up_to: Size? = none
+
   live indexes = indexes_of(attack)
   live nearest = @indexes.min_by(index => (time_of(attack, index) - @time).abs()) else 0
-
-  // A build-up belongs to the incident that it ends at, even while the one before is nearer.
-  live chosen = @indexes.first_where(index => @replay_until == time_of(attack, index)) else @nearest
+  live chosen = @building_up_to else @nearest
   live incident = attack.incidents[@chosen]
 
   fn show(from: F64, until: F64? = none) {
     @time = from
     @replay_until = until
+    @building_up_to = none
+  }
+
+  fn replay_build_up(index: Size) {
+    moment = time_of(attack, index)
+    show(max(moment - build_up_ticks, 0.0), moment)
+    @building_up_to = index
   }
 
   task replay {
@@ -86,13 +94,11 @@ pub view Study(attack: Play, run: Route, guide: Route, better: Route?, marked: R
         <span class="clock">{advice.seconds(@time.to_int_clamped())}</span>
       </label>
       <div class="row">
-        <button
-          on.click={show(max(F64(@incident.tick) - build_up_ticks, 0.0), F64(@incident.tick))}
-        >
+        <button on.click={replay_build_up(@chosen)}>
           <Icon name={icons.play}/>"Replay the build-up"
         </button>
         <button on.click={show(0.0, F64(attack.last_tick()))}>"Replay it all"</button>
-        if @replay_until is not none { <button on.click={show(@time)}>"Stop"</button> }
+        if @replay_until is not none { <button on.click={@replay_until = none}>"Stop"</button> }
       </div>
     </div>
   </div>
