@@ -121,8 +121,9 @@ incident and no fair challenge is. A tick is a twentieth of a second.
   the last whistle. Any other press is dropped, even if a foul came in between.
 - Tested on all 2,997 plays: that incidents are over three seconds apart, so a whistle never has two
   to choose from, and that no fair challenge cuts into the second for a good call.
-- Proved: if a wrong guess came in the second before a foul, or the three after, that foul's advice speaks
-  of a whistle of yours, and doesn't say that you didn't whistle. Which whistle it names is only tested.
+- Proved: if a wrong guess came in the second before a foul, or the three after, the advice on whistling for
+  that foul begins "You whistled after" or "Your whistle at", and so not with a denial. The rest of its
+  words, and which whistle it names, are only tested.
 - Only tested: that of two whistles for one foul the first is the one that's timed, and saving and loading
   the logbook.
 

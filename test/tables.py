@@ -5,7 +5,7 @@ from chromium import expect_equal, open_page
 # Each width on either side of a breakpoint, and enough between them to catch one that's added.
 WIDTHS = sorted({*range(320, 1700, 23), 768, 769, 800, 801, 1151, 1152, 2560})
 
-# The words of whatever is wider than its room. A card's headings are drawn by its cells' styles.
+# The first words of whatever is wider than its room, or reaches past the window's edge.
 CUT_OFF = """[document.documentElement, ...document.querySelectorAll(".data-table, .data-table :is(th, td, th *, td *)")]
   .filter(it => it.checkVisibility() && it.clientWidth > 1)
   .filter(it => it.scrollWidth > it.clientWidth || it.getBoundingClientRect().right > innerWidth)
