@@ -1,19 +1,26 @@
-import test_tabs { BrowserTab, css, open_tab, wait }
+import test_tabs { BrowserTab, css, open_blank_tab, role, wait }
 import ./rules/attempt { Attempt }
 import ./rules/controls { Controls }
-import ./rules/drill { Drill }
+import ./rules/drill { Drill, Level }
 import ./rules/play { Play }
 import ./rules/route { Route }
 
 // Ten frames a second is the fewest at which play keeps to the clock.
-pub fn open_page() -> BrowserTab {
-  tab = open_tab("/")
+pub fn open_page(has_touch: Bool = false, size: (Int, Int)? = none) -> BrowserTab {
+  tab = open_blank_tab()
+  if has_touch { tab.add_touch_screen() }
+  if size is some((width, height)) { tab.resize(width, height) }
+  tab.visit("/")
   tab.set_frame_rate(10)
   tab
 }
 
-pub fn start_play() -> BrowserTab {
-  tab = open_page()
+pub fn start_play(level: Level = :schools, number: Int = 1, has_touch: Bool = false) -> BrowserTab {
+  tab = open_page(has_touch)
+
+  // A page with no logbook offers Schools 1.
+  if level != :schools { tab.click(level.title) }
+  if number != 1 { tab.type("Play number", "{number}") }
   tab.click("Start the play")
   tab
 }
@@ -36,9 +43,9 @@ pub fn numbers_in(tab: BrowserTab, selector: Str, attribute: Str) -> List<F64> {
   text.replace("(", " ").replace(")", " ").words().list().filter_map(word => word.to_float())
 }
 
-// Umpires the rest of a play, and whistles at each of these times since now. A Schools play is over
-// in 31 s, and a National one in 37 s.
-pub fn finish_play(tab: BrowserTab, whistles: [Duration], length: Duration = 31s) {
+// Umpires the rest of a play, and whistles at each of these times since now.
+pub fn finish_play(tab: BrowserTab, whistles: [Duration]) {
+  left = tab.texts(role(:timer))[0].cut(' ').0.to_int() else panic("the timer has whole seconds")
   var now = 0s
   for time in whistles {
     wait(time - now)
@@ -46,7 +53,8 @@ pub fn finish_play(tab: BrowserTab, whistles: [Duration], length: Duration = 31s
     now = time
   }
 
-  wait(length - now)
+  // The debrief ignores presses for its first half second.
+  wait(1s * left - now + 500ms)
 }
 
 // Umpires Schools play 12 without leaving (1530, 1625) or looking away from the ball. Its
@@ -55,12 +63,17 @@ pub fn finish_play(tab: BrowserTab, whistles: [Duration], length: Duration = 31s
 // 2. At 9.90 s and (2070, 1332), in the open.
 // 3. At 15.55 s and (2902, 552), in the open.
 // 4. At 21.55 s and (2494, 487). Green WA is at (1922, 1159), 2 cm from the sightline.
-pub fn debrief_of_play_12(whistles: [Duration]) -> BrowserTab { debrief_of_play(12, whistles) }
+pub fn debrief_of_play_12(whistles: [Duration]) -> BrowserTab {
+  debrief_of_play(:schools, 12, whistles)
+}
 
-pub fn debrief_of_play(number: Int, whistles: [Duration]) -> BrowserTab {
-  tab = open_page()
-  tab.type("Play number", "{number}")
-  tab.click("Start the play")
+pub fn debrief_of_play(
+  level: Level,
+  number: Int,
+  whistles: [Duration],
+  has_touch: Bool = false,
+) -> BrowserTab {
+  tab = start_play(level, number, has_touch)
   finish_play(tab, whistles)
   tab
 }

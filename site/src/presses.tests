@@ -1,15 +1,10 @@
-import test_tabs { BrowserTab, css, open_blank_tab, role, wait }
-import ./helpers { umpire_on_map }
+import test_tabs { BrowserTab, css, role, wait }
+import ./helpers { open_page, umpire_on_map }
 
 with test_tabs
 
 fn open_phone(width: Int, height: Int) -> BrowserTab {
-  tab = open_blank_tab()
-  tab.add_touch_screen()
-  tab.resize(width, height)
-  tab.visit("/")
-  tab.set_frame_rate(10)
-  tab
+  open_page(has_touch: true, size: (width, height))
 }
 
 // The place on the screen that's these shares of the way across and down a control.

@@ -1,4 +1,4 @@
-import test_tabs { css, open_blank_tab, wait }
+import test_tabs { css, wait }
 import ../helpers { open_page, start_guided_play }
 
 with test_tabs
@@ -14,9 +14,7 @@ test "on a small phone, scrolling down to the start button doesn't lose the umpi
 
 test "on a screen of any size, the first screen has all three levels within its width" {
   set_time_limit(180s)
-  tab = open_blank_tab()
-  if each(true, false) { tab.add_touch_screen() }
-  tab.visit("/")
+  tab = open_page(has_touch: each(true, false))
 
   // After the three phones on their sides come the narrowest screens of each layout.
   phones = [(568, 280), (667, 375), (760, 360)]
@@ -33,10 +31,8 @@ test "on a screen of any size, the first screen has all three levels within its 
 // The map and the buttons take over touches, so a trainee can't be asked to scroll during a play.
 test "on a screen of any size, a play needs no scrolling, and its map and buttons can be pressed" {
   set_time_limit(300s)
-  tab = open_blank_tab()
-  (is_touched, is_guided) = each((true, false), (false, false), (true, true))
-  if is_touched { tab.add_touch_screen() }
-  tab.visit("/")
+  (has_touch, is_guided) = each((true, false), (false, false), (true, true))
+  tab = open_page(has_touch)
   if is_guided { tab.click("Show the guide") }
   tab.click("Start the play")
   tab.press("p")

@@ -1,4 +1,4 @@
-import test_tabs { BrowserTab, css, open_blank_tab, role, wait }
+import test_tabs { BrowserTab, css, role, wait }
 import ../helpers {
   debrief_of_play, debrief_of_play_12, finish_play, numbers_in, open_page, start_play,
 }
@@ -57,16 +57,13 @@ test "a whistle after the end changes nothing, and Next play moves on by one" {
 
 test "the suggested route sees every incident of Schools 741" {
   set_time_limit(180s)
-  expect debrief_of_play(741, []).texts(css(".debrief hgroup p"))
+  expect debrief_of_play(:schools, 741, []).texts(css(".debrief hgroup p"))
     == ["The suggested route sees 4, at your own running speed."]
 }
 
 test "a whistle for a fair challenge is a wrong guess, and isn't put down to the foul before it" {
   set_time_limit(180s)
-  tab = open_page()
-  tab.click("National")
-  tab.click("Start the play")
-  finish_play(tab, [12.1s], length: 37s)
+  tab = debrief_of_play(:national, 1, [12.1s])
   expect tab.texts(css(".tally .total")) == ["0", "2", "4", "1"]
   expect tab.texts(css(".calls tbody tr"))[1..3] == [
     "2. Contact by Gold GA on Green GD 9.55 s Clear – Missed in plain view",
@@ -86,8 +83,7 @@ test "a whistle for a fair challenge is a wrong guess, and isn't put down to the
 
 test "a whistle just too early is named in the advice, and the help says why a second press is lost" {
   set_time_limit(180s)
-  tab = start_play()
-  finish_play(tab, [6.9s, 7.3s])
+  tab = debrief_of_play(:schools, 1, [6.9s, 7.3s])
   expect tab.texts(css(".tally .total")) == ["0", "1", "3", "1"]
   expect tab.texts(css(".account p")) == [
     "You had a clear view from 10.2 m. Your whistle at 6.90 s came before it, so it doesn't count.",
@@ -105,15 +101,13 @@ test "a fair challenger's arms come down before she runs in, in the play and in 
 
   // An obstruction at full stretch has a hand 205 cm up. Green C's challenge is at 18.05 s.
   stretching = css(`[aria-label^="Your view"] .athlete:has(.arms[d*=" -205.0"])`)
-  tab = open_page()
-  tab.click("Club")
-  tab.click("Start the play")
+  tab = start_play(:club)
   wait(18.3s)
   expect tab.texts(stretching) == ["C"]
   wait(200ms)
   expect tab.count(stretching) == 0
 
-  finish_play(tab, [350ms], length: 16s)
+  finish_play(tab, [350ms])
   expect tab.texts(css(".tally .total")) == ["0", "3", "2", "1"]
   expect tab.texts(css(".calls tbody tr:has(.lesson-guess)"))
     == ["A fair challenge by Green C 18.85 s – – Wrong guess"]
@@ -148,8 +142,7 @@ test "a lucky guess is poor position too, in the debrief and in the new logbook 
 
 test "the debrief gives Kept up, beside that of the suggested route that it charts" {
   set_time_limit(180s)
-  tab = start_play()
-  finish_play(tab, [])
+  tab = debrief_of_play(:schools, 1, [])
   expect tab.texts(css(".tally .total")) == ["0", "1", "3", "0"]
   expect_what_the_guide_saw_in_schools_1(tab)
 
@@ -169,7 +162,7 @@ test "the debrief gives Kept up, beside that of the suggested route that it char
 
 test "with no route to suggest, the debrief still has Kept up and the guide's route" {
   set_time_limit(180s)
-  tab = debrief_of_play(20, [])
+  tab = debrief_of_play(:schools, 20, [])
   expect tab.is_visible("No route would have seen more.") and tab.count(css(".suggested")) == 0
   expect tab.texts(css(".kept-up b")) == ["Kept up: 17%"] and tab.count(css(".by-guide")) == 0
   expect numbers_in(tab, ".route.guide", "d").size == 2 * 611
@@ -177,10 +170,7 @@ test "with no route to suggest, the debrief still has Kept up and the guide's ro
 
 test "the debrief says which of the fouls that she couldn't see the guide saw, and from where" {
   set_time_limit(180s)
-  tab = open_page()
-  tab.click("Club")
-  tab.click("Start the play")
-  finish_play(tab, [], length: 35s)
+  tab = debrief_of_play(:club, 1, [])
   expect tab.texts(css(".by-guide")) == ["The guide saw 2 of the 3"]
 
   var said = List<Text>()
@@ -199,13 +189,7 @@ test "the debrief says which of the fouls that she couldn't see the guide saw, a
 
 test "every heading and cell of the table of calls is whole, without scrolling sideways" {
   set_time_limit(300s)
-  tab = open_blank_tab()
-  if each(true, false) { tab.add_touch_screen() }
-  tab.visit("/")
-  tab.set_frame_rate(10)
-  tab.click("Start the play")
-  finish_play(tab, [18.6s])
-
+  tab = debrief_of_play(:schools, 1, [18.6s], has_touch: each(true, false))
   for width in [320, 768, 820, 844, 1024, 1180, 1280] {
     tab.resize(width, 390)
     expect tab.texts(css(".calls tbody tr"))[2..] == [

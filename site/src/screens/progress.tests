@@ -1,4 +1,4 @@
-import test_tabs { css, open_blank_tab, role, wait }
+import test_tabs { css, role, wait }
 import ../helpers { debrief_of_play_12, finish_play, open_page, start_guided_play }
 
 with test_tabs
@@ -108,9 +108,7 @@ test "with only a guided play, the sentence has no count of incidents and no com
 
 test "every column of the logbook can be read at any width, without scrolling sideways" {
   set_time_limit(180s)
-  tab = open_blank_tab()
-  if each(true, false) { tab.add_touch_screen() }
-  tab.visit("/")
+  tab = open_page(has_touch: each(true, false))
   tab.store(
     :local,
     "logbook",

@@ -1,5 +1,5 @@
 import test_tabs { BrowserTab, css, role, wait }
-import ../helpers { debrief_of_play, finish_play, numbers_in, open_page }
+import ../helpers { debrief_of_play, numbers_in, open_page }
 
 with test_tabs
 
@@ -15,7 +15,7 @@ fn suggested_place(tab: BrowserTab) -> List<F64> {
 
 test "the suggested route is level on the chart round each foul, and stops to look in a replay" {
   set_time_limit(180s)
-  tab = debrief_of_play(1, [])
+  tab = debrief_of_play(:schools, 1, [])
   for tick in [139, 249, 374, 470] { expect is_level_around(tab, ".route.suggested", tick) }
 
   tab.click("Incident 1")
@@ -36,10 +36,7 @@ test "the suggested route is level on the chart round each foul, and stops to lo
 
 test "in National 1 the suggested route stands for all six fouls, and the guide doesn't" {
   set_time_limit(180s)
-  tab = open_page()
-  tab.click("National")
-  tab.click("Start the play")
-  finish_play(tab, [], length: 37s)
+  tab = debrief_of_play(:national, 1, [])
   expect tab.texts(css(".tally .total")) == ["0", "2", "4", "0"]
   [own, suggested] = tab.texts(css(".kept-up b")) else panic("there are two routes")
   expect own == "Kept up: 21%"

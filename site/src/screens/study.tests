@@ -1,4 +1,4 @@
-import test_tabs { BrowserTab, css, open_blank_tab, role, wait }
+import test_tabs { BrowserTab, css, role, wait }
 import ../helpers { debrief_of_play, debrief_of_play_12, finish_play, numbers_in, start_play }
 import ../rules/court { last_spot, place_of }
 import ../rules/drill { Drill }
@@ -67,7 +67,7 @@ test "a replay stops at its incident, or wherever it's interrupted" {
 
 test "pressing the number of the incident that's already chosen goes to its moment" {
   set_time_limit(300s)
-  tab = debrief_of_play(1, [])
+  tab = debrief_of_play(:schools, 1, [])
   tab.click("Replay it all")
   wait(31s)
   expect tab.texts(css(".clock")) == ["30.50 s"]
@@ -97,13 +97,8 @@ fn shown_by(tab: BrowserTab) -> (Text, Text, Bool) {
 
 test "whatever came before, a number ends any replay and goes to its moment, however it's pressed" {
   set_time_limit(300s)
-  tab = open_blank_tab()
   ways: List<Text> = each(["mouse", "enter", "space"], ["touch"])
-  if ways.has("touch") { tab.add_touch_screen() }
-  tab.visit("/")
-  tab.set_frame_rate(10)
-  tab.click("Start the play")
-  finish_play(tab, [])
+  tab = debrief_of_play(:schools, 1, [], has_touch: ways.has("touch"))
   wait(1s)
 
   // Every number is pressed with the first incident chosen, and with itself chosen.
@@ -136,7 +131,7 @@ test "whatever came before, a number ends any replay and goes to its moment, how
 
 test "stopping a build-up early keeps its incident, until the slider is moved" {
   set_time_limit(180s)
-  tab = debrief_of_play(1, [])
+  tab = debrief_of_play(:schools, 1, [])
   tab.click("Incident 4")
   tab.click("Replay the build-up")
   wait(500ms)
@@ -161,7 +156,7 @@ fn nearest_in_schools_1(tab: BrowserTab) -> Text {
 
 test "a build-up keeps its incident wherever it's stopped, and other moves choose the nearest" {
   set_time_limit(300s)
-  tab = debrief_of_play(1, [])
+  tab = debrief_of_play(:schools, 1, [])
   for index, tick in fouls_in_schools_1 {
     number = "Incident {index + 1}"
     for length in [0s, 300ms, 1s, 2.5s] {
@@ -219,8 +214,7 @@ test "the chart draws the trainee's own run, and a suggestion that's no faster" 
 
 test "a trainee who takes the advice sees everything, and is offered no route" {
   set_time_limit(180s)
-  tab = start_play()
-  finish_play(tab, [])
+  tab = debrief_of_play(:schools, 1, [])
   tab.click("Incident 3")
   expect tab.has_text(role(:tabpanel), "The nearest clear view was 4.2 m to your right.")
   expect tab.count(css(".route.suggested")) == 1
@@ -251,7 +245,7 @@ fn is_along_the_track(from: [F64], to: [F64]) -> Bool {
 
 test "the map's suggested route goes round the corner of the court, and through each stop" {
   set_time_limit(180s)
-  tab = debrief_of_play(5, [])
+  tab = debrief_of_play(:schools, 5, [])
   points = numbers_in(tab, ".covered", "d").chunks(2).map(point => point.list())
   expect points[0] == [1530.0, 1625.0] and points.any(point => point[1] < 1525.0)
   for i in 1..points.size { expect is_along_the_track(points[i - 1], points[i]) }
@@ -285,7 +279,7 @@ fn is_painted(path: Str, x: F64, y: F64) -> Bool {
 
 test "the map shows the clear view that the advice names, even if it's only one spot wide" {
   set_time_limit(180s)
-  tab = debrief_of_play(17, [])
+  tab = debrief_of_play(:schools, 17, [])
   tab.click("Incident 4")
   expect tab.has_text(role(:tabpanel), "The nearest clear view was 9.0 m to your right.")
   expect is_painted(tab.attribute(css(".stretches"), "d") else "", 1530.0 + 900.0, 1625.0)
@@ -295,7 +289,7 @@ test "the map shows the clear view that the advice names, even if it's only one 
 test "the map and the chart paint every spot with a clear line to an incident, and no other" {
   set_time_limit(180s)
   number = each(17, 18)
-  tab = debrief_of_play(number, [])
+  tab = debrief_of_play(:schools, number, [])
   for index, incident in Play(Drill { level: :schools, number }).incidents {
     tab.click("Incident {index + 1}")
     on_map = tab.attribute(css(".stretches"), "d") else panic("the map has no stretches")
