@@ -1,8 +1,11 @@
 import test_tabs { BrowserTab, css, open_blank_tab, role, wait }
 import ./rules/attempt { Attempt }
 import ./rules/controls { Controls }
+import ./rules/court { Point }
 import ./rules/drill { Drill, Level }
-import ./rules/play { Play }
+import ./rules/play { Incident, Play }
+import ./rules/players { defender }
+import ./rules/review { Lesson, Review }
 import ./rules/route { Route }
 
 // Ten frames a second is the fewest at which play keeps to the clock.
@@ -83,6 +86,18 @@ pub fn idle_run(attack: Play) -> Route {
   var idle = Attempt()
   idle.advance(attack, Controls(), F64(attack.last_tick()))
   idle.run
+}
+
+// Her marks, if she whistles at these ticks.
+pub fn idle_review(attack: Play, blown: [Size]) -> Review { Review(attack, idle_run(attack), blown) }
+
+// Good calls, Poor position, Slow reactions and Guesses.
+pub fn totals(marked: Review) -> List<Int> { Lesson.all.map(lesson => marked.count(lesson)) }
+
+// A contact by Green C. Unless it's put elsewhere, it's ten metres straight across the court from
+// spot 40, which is at (2150, 1625). The bodies are in the players' order, so the first is Gold GS.
+pub fn contact(tick: Size = 100, place: Point = Point { x: 2150, y: 625 }, bodies: [Point] = []) -> Incident {
+  Incident { tick, foul: :contact, offender: defender(:centre), place, bodies }
 }
 
 // The seven plays that were replaced, because no route saw every incident in them.

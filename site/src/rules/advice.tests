@@ -1,10 +1,10 @@
-import ../helpers { idle_run }
+import ../helpers { contact, idle_review, totals }
 import ./attempt { Attempt }
 import ./controls { Controls }
 import ./court { Point }
 import ./drill { Drill, Level }
 import ./players { defender }
-import ./review { Lesson, Review }
+import ./review { Review }
 import ./route { Route }
 import ./script { Challenge, Script }
 import ./sight { Sight }
@@ -12,36 +12,25 @@ import ./sight { Sight }
 // This umpire stands at (2150, 1625), ten metres from the incident.
 const umpire = Stance { spot: 40, heading: 270 }
 
-// The first body is that of Gold GS.
-fn contact(bodies: List<Point>) -> Incident {
-  Incident {
-    tick: 100,
-    foul: :contact,
-    offender: defender(:centre),
-    place: Point { x: 2150, y: 625 },
-    bodies,
-  }
-}
-
 test "advice names the blocker, and the shortest move that clears her" {
   // She's halfway along, so the umpire has to move twice the 15 cm by which she covers the line.
-  screened = contact([Point { x: 2160, y: 1125 }])
+  screened = contact(bodies: [Point { x: 2160, y: 1125 }])
   expect about_sight(screened, umpire)
     == "Gold GS was in the way. The nearest clear view was 0.4 m to your left."
   expect about_sight(Incident { ..screened, offender: defender(:goal_shooter) }, umpire)
     .starts_with("You were in line with the pair, so Gold GS hid the gap.")
-  expect about_sight(contact([Point { x: 2150, y: 625 }]), umpire)
+  expect about_sight(contact(bodies: [Point { x: 2150, y: 625 }]), umpire)
     .ends_with("anywhere on your lines.")
 }
 
 test "advice says which way to turn" {
-  expect about_sight(contact([]), umpire) == "You had a clear view from 10.0 m."
-  expect about_sight(contact([]), Stance { ..umpire, heading: 200 })
+  expect about_sight(contact(), umpire) == "You had a clear view from 10.0 m."
+  expect about_sight(contact(), Stance { ..umpire, heading: 200 })
     == "It was 70° to your right, outside your view. Turning would have been enough."
 }
 
 test "advice says where the guide saw an incident from, only if the trainee couldn't see it" {
-  (foul, turned_away) = (contact([]), Stance { ..umpire, heading: 90 })
+  (foul, turned_away) = (contact(), Stance { ..umpire, heading: 90 })
   expect about_guide(foul, umpire, turned_away) == "" and about_guide(foul, umpire, umpire) == ""
   expect about_guide(foul, turned_away, turned_away) == "The guide didn't see that one either."
   expect about_guide(foul, turned_away, Stance { ..umpire, spot: 33 })
@@ -57,7 +46,7 @@ test "a stray whistle is explained by what was going on" {
     drill: Drill { level: :club, number: 1 },
     plan,
     frames: [],
-    incidents: [contact([])],
+    incidents: [contact()],
   }
 
   expect about_stray(attack, 79) == "No foul in the last three seconds"
@@ -68,7 +57,7 @@ test "a stray whistle is explained by what was going on" {
   expect about_stray(attack, 210) == "A fair challenge by Green C"
 }
 
-fn with_no_strays(finding: Finding) -> Text { about_whistle(contact([]), finding, []) }
+fn with_no_strays(finding: Finding) -> Text { about_whistle(contact(), finding, []) }
 
 test with_no_strays {
   Finding { sight: :clear, reaction: 20 }   => "You whistled after 1.00 s."
@@ -93,9 +82,9 @@ fn after_presses(level: Level, number: Int, presses: List<Int>, index: Int) -> (
     _ = trainee.whistle()
   }
 
-  marked = Review(attack, idle_run(attack), trainee.whistles)
+  marked = idle_review(attack, trainee.whistles)
   said = about_whistle(attack.incidents[index], marked.findings[index], marked.strays)
-  (said, Lesson.all.map(lesson => marked.count(lesson)))
+  (said, totals(marked))
 }
 
 test "a whistle just before an unanswered foul is named in its advice" {
@@ -146,7 +135,7 @@ test "advice never says that a trainee didn't whistle for a foul if she guessed 
 
 test "advice doesn't say that 45 degrees is outside the view, when the help says it's inside" {
   // This is 45.3 degrees to the umpire's right.
-  just_outside = Incident { ..contact([]), place: Point { x: 2655, y: 1125 } }
+  just_outside = contact(place: Point { x: 2655, y: 1125 })
   expect about_sight(just_outside, umpire)
     == "It was just over 45° to your right, outside your view. Turning would have been enough."
 }
@@ -160,7 +149,7 @@ test "whichever way the umpire faced, the angle in the advice is true, and is ou
   eye = court.place_of(spot)
   bearing = F64(place.y - eye.y).atan2(F64(place.x - eye.x))
   for heading in 0..360 {
-    said = about_sight(Incident { ..contact([]), place }, Stance { spot, heading })
+    said = about_sight(contact(place: place), Stance { spot, heading })
     aside = bearing - F64(heading).to_radians()
     angle = aside.cos().acos().to_degrees()
     if not said.contains("outside your view") {

@@ -1,10 +1,10 @@
-import ../helpers { idle_run, replaced_plays }
+import ../helpers { contact, idle_run, replaced_plays }
 import ./attempt { Attempt }
 import ./controls { Controls }
 import ./court { Point }
 import ./drill { Drill, Level, last_play_number }
 import ./keeping_up { kept_up }
-import ./players { defender, everyone }
+import ./players { everyone }
 
 // A slow model that tries every legal step at every tick.
 fn most_that_can_be_seen(attack: Play, start: Spot) -> Int {
@@ -72,13 +72,7 @@ test "a route is suggested only if it sees more" {
 fn opposite(spot: Spot, tick: Size) -> Incident {
   x = place_of(spot).x
   bodies = everyone.map(it => Point { x: if it.team == :gold { x - 25 } else { x + 25 }, y: 1400 })
-  Incident {
-    tick,
-    foul: :contact,
-    offender: defender(:centre),
-    place: Point { x, y: 1400 },
-    bodies,
-  }
+  contact(tick, Point { x, y: 1400 }, bodies)
 }
 
 // A guide that never leaves this spot.
@@ -105,28 +99,21 @@ test "one incident is given up to see two" {
 
 test "a player's shadow splits the track in two" {
   // She's halfway to the track, so her shadow there reaches 50 cm to each side of spot 40.
-  screened = Incident {
-    ..opposite(40, 0),
-    place: Point { x: 2150, y: 625 },
-    bodies: [Point { x: 2150, y: 1125 }],
-  }
-
+  screened = contact(bodies: [Point { x: 2150, y: 1125 }])
   expect clear_stretches(screened) == [(0, 37), (43, 130)]
 }
 
 // From spot 40 the line just gets between two players, whose shadows reach a metre to each side.
 fn sliver_at_40(tick: Size) -> Incident {
-  Incident {
-    ..opposite(40, tick),
-    place: Point { x: 2150, y: 625 },
-    bodies: everyone.map(it => {
-      if it.pair == :centre {
-        Point { x: if it.team == :gold { 2110 } else { 2190 }, y: 625 }
-      } else {
-        Point { x: if it.team == :gold { 2125 } else { 2175 }, y: 1125 }
-      }
-    }),
-  }
+  bodies = everyone.map(it => {
+    if it.pair == :centre {
+      Point { x: if it.team == :gold { 2110 } else { 2190 }, y: 625 }
+    } else {
+      Point { x: if it.team == :gold { 2125 } else { 2175 }, y: 1125 }
+    }
+  })
+
+  contact(tick, bodies: bodies)
 }
 
 test "a wide view is chosen over a sliver, even if the sliver is where the guide is" {

@@ -1,6 +1,6 @@
-import ../helpers { replaced_plays }
+import ../helpers { contact, replaced_plays }
 import ./drill { Level, last_play_number }
-import ./players { attacker, defender, everyone }
+import ./players { attacker, everyone }
 import ./whistles { answer_limit, prompt_limit }
 
 test "players stay onside, keep apart and never jump from place to place" {
@@ -58,8 +58,7 @@ test "a foul is closer than 0.9 m, and leaves time to whistle before the end" {
 test "from every spot and at every heading, an incident is in view to 45 degrees and no further" {
   for spot in 0..=court.last_spot {
     // It's straight across the court from the umpire, on a bearing of 270.
-    place = Point { ..court.place_of(spot), y: 100 }
-    incident = Incident { tick: 0, foul: :contact, offender: defender(:centre), place, bodies: [] }
+    incident = contact(place: Point { ..court.place_of(spot), y: 100 })
     for heading in 0..360 {
       expect incident.sight_from(Stance { spot, heading })
         == if 225 <= heading <= 315 { :clear } else { :out_of_view }

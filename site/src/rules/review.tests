@@ -1,8 +1,7 @@
-import ./attempt { Attempt }
-import ./controls { Controls }
+import ../helpers { contact, idle_review, totals }
+import ./attempt
 import ./court { Point }
 import ./drill { Drill, Level }
-import ./players { defender }
 import ./route { Stance }
 import ./script { Script }
 
@@ -13,32 +12,23 @@ fn review_of(incidents: [Incident], blown: [Size]) -> Review {
   Review(attack, Route(Stance { spot: 40, heading: 270 }), blown)
 }
 
-fn open(tick: Size) -> Incident {
-  Incident {
-    tick,
-    foul: :contact,
-    offender: defender(:centre),
-    place: Point { x: 2150, y: 600 },
-    bodies: [],
-  }
-}
+fn screened(tick: Size) -> Incident { contact(tick, bodies: [Point { x: 2150, y: 900 }]) }
 
-fn screened(tick: Size) -> Incident {
-  Incident { ..open(tick), bodies: [Point { x: 2150, y: 900 }] }
-}
-
-fn aside(tick: Size) -> Incident { Incident { ..open(tick), place: Point { x: 3000, y: 1400 } } }
+fn aside(tick: Size) -> Incident { contact(tick, place: Point { x: 3000, y: 1400 }) }
 
 test "each way of calling or missing an incident gets its own verdict" {
   marked = review_of(
-    [open(100), open(200), open(300), screened(400), aside(500), screened(600), aside(700)],
+    [
+      contact(100), contact(200), contact(300), screened(400), aside(500), screened(600),
+      aside(700),
+    ],
     [50, 120, 221, 605, 760],
   )
   expect marked.findings.map(it => it.verdict())
     == [:called, :late, :missed, :blocked, :facing_away, :guessed, :guessed]
   expect marked.findings[1].reaction == 21
   expect marked.strays == [50]
-  expect Lesson.all.map(lesson => marked.count(lesson)) == [1, 4, 2, 3]
+  expect totals(marked) == [1, 4, 2, 3]
   expect marked.seen() == 3
 }
 
@@ -46,69 +36,61 @@ test "each way of calling or missing an incident gets its own verdict" {
 type Ticks = List<u8> where it.size <= 80
 
 test "every whistle is counted once, as an answer or as a stray" (ticks: Ticks, blown: Ticks) {
-  marked = review_of(ticks.map(tick => open(tick)), blown.map(tick => Size(tick)))
+  marked = review_of(ticks.map(tick => contact(tick)), blown.map(tick => Size(tick)))
   expect marked.findings.count(it => it.reaction is not none) + marked.strays.size == blown.size
 }
 
 test "one whistle earns one call, however close together the incidents are" {
-  marked = review_of([open(100), open(100), open(105)], [110])
+  marked = review_of([contact(100), contact(100), contact(105)], [110])
   expect marked.findings.map(it => it.verdict()) == [:missed, :missed, :called]
   expect marked.strays == []
 }
 
 test "a review may have no incidents, or no whistles" {
   expect review_of([], [5, 50]) == Review { findings: [], strays: [5, 50] }
-  expect Lesson.all.map(lesson => review_of([open(100)], []).count(lesson)) == [0, 0, 1, 0]
+  expect totals(review_of([contact(100)], [])) == [0, 0, 1, 0]
 }
 
-// Marks play 1 of a level, for a trainee who never runs or turns for herself.
-fn standing_still(level: Level, blown: [Size]) -> Review {
-  attack = Play(Drill { level, number: 1 })
-  var trainee = Attempt()
-  trainee.advance(attack, Controls(), F64(attack.last_tick()))
-  Review(attack, trainee.run, blown)
-}
-
-fn totals(marked: Review) -> List<Int> { Lesson.all.map(lesson => marked.count(lesson)) }
+fn first_play(level: Level) -> Play { Play(Drill { level, number: 1 }) }
 
 // In National 1, the second foul is at tick 191 (9.55 s), and a fair challenge at 232 (11.60 s).
 test "a foul stops waiting for its whistle at the moment of the next fair challenge" {
-  just_before = standing_still(:national, [231])
+  just_before = idle_review(first_play(:national), [231])
   expect just_before.findings[1].verdict() == :late and just_before.findings[1].reaction == 40
   expect totals(just_before) == [0, 2, 4, 0]
 
   for tick in [232, 242] {
-    marked = standing_still(:national, [Size(tick)])
+    marked = idle_review(first_play(:national), [Size(tick)])
     expect marked.findings[1].verdict() == :missed and marked.strays == [Size(tick)]
     expect totals(marked) == [0, 2, 4, 1]
   }
 }
 
 test "a whistle for a fair challenge takes nothing from the good call before it" {
-  marked = standing_still(:national, [201, 242])
+  marked = idle_review(first_play(:national), [201, 242])
   expect marked.findings[1].verdict() == :called and marked.strays == [242]
   expect totals(marked) == [1, 2, 3, 1]
 }
 
 // In Schools 1, the third foul is at tick 374 (18.70 s), and a fair challenge at 423 (21.15 s).
 test "a whistle for a fair challenge isn't a lucky guess at a blocked foul" {
-  marked = standing_still(:schools, [433])
+  marked = idle_review(first_play(:schools), [433])
   expect marked.findings[2].verdict() == :blocked and marked.strays == [433]
   expect totals(marked) == [0, 1, 3, 1]
 }
 
 // In Schools 1, the first foul is at tick 139 (6.95 s).
 test "with no fair challenge since, a foul waits three seconds" {
-  last_chance = standing_still(:schools, [199])
+  last_chance = idle_review(first_play(:schools), [199])
   expect last_chance.findings[0].verdict() == :late and last_chance.findings[0].reaction == 60
   expect totals(last_chance) == [0, 1, 3, 0]
 
-  too_late = standing_still(:schools, [200])
+  too_late = idle_review(first_play(:schools), [200])
   expect too_late.strays == [200] and totals(too_late) == [0, 1, 3, 1]
 }
 
 test "a lucky guess keeps its verdict, and counts once as poor position and once as a guess" {
-  marked = standing_still(:schools, [149, 259, 384, 480])
+  marked = idle_review(first_play(:schools), [149, 259, 384, 480])
   expect marked.findings.map(it => it.verdict()) == [:called, :called, :guessed, :called]
   expect totals(marked) == [3, 1, 0, 1]
 }
