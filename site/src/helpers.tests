@@ -81,6 +81,24 @@ pub fn debrief_of_play(
   tab
 }
 
+// A logbook from before the guide, when a lucky guess was only a guess. It has Schools 1, with
+// three good calls and a lucky guess.
+pub const old_logbook = `{"entries": [{"serial": 1, "drill": {"level": "schools", "number": 1}, "incidents": 4, "seen": 3, "good": 3, "position": 0, "reaction": 0, "guess": 1}]}`
+
+// Each cell of the table with this label is whole and in the window, and nothing scrolls sideways.
+pub fn expect_table_fits(tab: BrowserTab, label: Str, rows: Int, columns: Int, width: Int) {
+  expect not tab.overflows_horizontally(css("html"))
+  expect not tab.overflows_horizontally(role(:region, label))
+  for row in 1..=rows {
+    for column in 1..=columns {
+      cell = css(".data-table tbody tr:nth-of-type({row}) > :nth-child({column})")
+      box = tab.bounding_box(cell)
+      expect 0.0 <= box.x < box.x + box.width <= F64(width)
+      expect not tab.overflows_horizontally(cell)
+    }
+  }
+}
+
 // The route of a trainee who never runs or turns, and so watches the ball from halfway.
 pub fn idle_run(attack: Play) -> Route {
   var idle = Attempt()
@@ -89,14 +107,20 @@ pub fn idle_run(attack: Play) -> Route {
 }
 
 // Her marks, if she whistles at these ticks.
-pub fn idle_review(attack: Play, blown: [Size]) -> Review { Review(attack, idle_run(attack), blown) }
+pub fn idle_review(attack: Play, blown: [Size]) -> Review {
+  Review(attack, idle_run(attack), blown)
+}
 
 // Good calls, Poor position, Slow reactions and Guesses.
 pub fn totals(marked: Review) -> List<Int> { Lesson.all.map(lesson => marked.count(lesson)) }
 
 // A contact by Green C. Unless it's put elsewhere, it's ten metres straight across the court from
 // spot 40, which is at (2150, 1625). The bodies are in the players' order, so the first is Gold GS.
-pub fn contact(tick: Size = 100, place: Point = Point { x: 2150, y: 625 }, bodies: [Point] = []) -> Incident {
+pub fn contact(
+  tick: Size = 100,
+  place: Point = Point { x: 2150, y: 625 },
+  bodies: [Point] = [],
+) -> Incident {
   Incident { tick, foul: :contact, offender: defender(:centre), place, bodies }
 }
 

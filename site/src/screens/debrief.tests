@@ -1,6 +1,7 @@
 import test_tabs { BrowserTab, css, role, wait }
 import ../helpers {
-  debrief_of_play, debrief_of_play_12, finish_play, numbers_in, open_page, start_play,
+  debrief_of_play, debrief_of_play_12, expect_table_fits, finish_play, numbers_in, old_logbook,
+  open_page, start_play,
 }
 
 with test_tabs
@@ -120,13 +121,7 @@ test "a fair challenger's arms come down before she runs in, in the play and in 
 test "a lucky guess is poor position too, in the debrief and in the new logbook entry" {
   set_time_limit(180s)
   tab = open_page()
-
-  // This was saved for the same whistles, when a lucky guess was only a guess.
-  tab.store(
-    :local,
-    "logbook",
-    `{"entries": [{"serial": 1, "drill": {"level": "schools", "number": 1}, "incidents": 4, "seen": 3, "good": 3, "position": 0, "reaction": 0, "guess": 1}]}`,
-  )
+  tab.store(:local, "logbook", old_logbook)
   tab.click("Start the play")
   finish_play(tab, [7.45s, 12.95s, 19.2s, 24s])
   expect tab.texts(css(".calls .verdict")) == ["Good call", "Good call", "Lucky guess", "Good call"]
@@ -197,20 +192,13 @@ test "every heading and cell of the table of calls is whole, without scrolling s
       "3. Contact by Green C on Gold C 18.70 s Blocked – View blocked",
       "4. Contact by Green WD on Gold WA 23.50 s Clear – Missed in plain view",
     ]
-    expect not tab.overflows_horizontally(css("html"))
-    expect not tab.overflows_horizontally(role(:region, "Incidents and whistles"))
-    for place in 1..=5 {
-      for row in 1..=5 {
-        cell = css(".calls tbody tr:nth-of-type({row}) > :nth-child({place})")
-        box = tab.bounding_box(cell)
-        expect 0.0 <= box.x < box.x + box.width <= F64(width)
-        expect not tab.overflows_horizontally(cell)
-      }
+    (rows, columns) = (5, 5)
+    expect_table_fits(tab, "Incidents and whistles", rows, columns, width)
 
-      // On a narrower screen each row is a card, whose cells have their headings in them.
-      if width > 768 {
-        expect not tab.overflows_horizontally(css(".calls thead th:nth-child({place}) span"))
-      }
+    // On a narrower screen each row is a card, whose cells have their headings in them.
+    if width <= 768 { continue }
+    for column in 1..=columns {
+      expect not tab.overflows_horizontally(css(".calls thead th:nth-child({column}) span"))
     }
   }
 }

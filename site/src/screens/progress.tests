@@ -1,5 +1,7 @@
-import test_tabs { css, role, wait }
-import ../helpers { debrief_of_play_12, finish_play, open_page, start_guided_play }
+import test_tabs { css, wait }
+import ../helpers {
+  debrief_of_play_12, expect_table_fits, finish_play, old_logbook, open_page, start_guided_play,
+}
 
 with test_tabs
 
@@ -72,11 +74,7 @@ test "two tabs that finish at the same moment both get their play into the logbo
 test "an entry says whether its own play was guided, and the sentence counts those that weren't" {
   set_time_limit(300s)
   tab = open_page()
-  tab.store(
-    :local,
-    "logbook",
-    `{"entries": [{"serial": 1, "drill": {"level": "schools", "number": 1}, "incidents": 4, "seen": 3, "good": 3, "position": 0, "reaction": 0, "guess": 1}]}`,
-  )
+  tab.store(:local, "logbook", old_logbook)
   tab.click("Start the play")
   finish_play(tab, [])
   tab.click("Show the guide")
@@ -125,15 +123,7 @@ test "every column of the logbook can be read at any width, without scrolling si
       "1234 Schools 12 2 of 4 0 2 2 0 18% Guided",
       "1233 National 999 5 of 6 2 1 3 40 100% Unguided",
     ]
-    expect not tab.overflows_horizontally(css("html"))
-    expect not tab.overflows_horizontally(role(:region, "Your plays"))
-    for row in 1..=2 {
-      for place in 1..=9 {
-        cell = css(".progress tbody tr:nth-of-type({row}) > :nth-child({place})")
-        box = tab.bounding_box(cell)
-        expect 0.0 <= box.x < box.x + box.width <= F64(width)
-        expect not tab.overflows_horizontally(cell)
-      }
-    }
+    (rows, columns) = (2, 9)
+    expect_table_fits(tab, "Your plays", rows, columns, width)
   }
 }
