@@ -1,3 +1,5 @@
+import test_tabs { css, wait }
+import ../helpers { finish_play, start_play }
 import ../rules/ball { ball_at }
 import ../rules/drill { Drill, Level, last_play_number }
 import ../rules/script { Script }
@@ -119,4 +121,26 @@ test "a foul is at full stretch for half a second, and is over 0.3 s later" (dri
         == (-2 < since < 16)
     }
   }
+}
+
+test "a fair challenger's arms come down before she runs in, in the play and in its replay"
+    with test_tabs {
+  set_time_limit(180s)
+
+  // An obstruction at full stretch has a hand 205 cm up. Green C's challenge is at 18.05 s.
+  stretching = css(`[aria-label^="Your view"] .athlete:has(.arms[d*=" -205.0"])`)
+  tab = start_play(:club)
+  wait(18.3s)
+  expect tab.texts(stretching) == ["C"]
+  wait(200ms)
+  expect tab.count(stretching) == 0
+
+  finish_play(tab, [350ms])
+  expect tab.texts(css(".tally .total")) == ["0", "3", "2", "1"]
+  expect tab.texts(css(".calls tbody tr:has(.lesson-guess)"))
+    == ["A fair challenge by Green C 18.85 s – – Wrong guess"]
+  tab.type("Replay time", "367")
+  expect tab.texts(stretching) == ["C"]
+  tab.type("Replay time", "370")
+  expect tab.count(stretching) == 0
 }

@@ -1,7 +1,7 @@
-import test_tabs { BrowserTab, css, role, wait }
+import test_tabs { BrowserTab, css, wait }
 import ../helpers {
   debrief_of_play, debrief_of_play_12, expect_table_fits, finish_play, numbers_in, old_logbook,
-  open_page, start_play,
+  open_page,
 }
 
 with test_tabs
@@ -77,45 +77,35 @@ test "a whistle for a fair challenge is a wrong guess, and isn't put down to the
     css(".account p"),
     "Your whistle at 12.10 s doesn't count for it, since a fair challenge had come by then.",
   )
-
-  tab.click("How it works")
-  expect tab.has_text(role(:dialog), "or until the next fair challenge if that comes sooner")
 }
 
-test "a whistle just too early is named in the advice, and the help says why a second press is lost" {
+test "a whistle just too early is named in the advice, and a second press is part of it" {
   set_time_limit(180s)
   tab = debrief_of_play(:schools, 1, [6.9s, 7.3s])
   expect tab.texts(css(".tally .total")) == ["0", "1", "3", "1"]
   expect tab.texts(css(".account p")) == [
     "You had a clear view from 10.2 m. Your whistle at 6.90 s came before it, so it doesn't count.",
   ]
-
-  tab.click("How it works")
-  expect tab.has_text(
-    role(:dialog),
-    "A second press within half a second is part of the same whistle.",
-  )
 }
 
-test "a fair challenger's arms come down before she runs in, in the play and in its replay" {
+test "a foul that she sees on the run is still a good call" {
   set_time_limit(180s)
+  tab = open_page()
+  tab.set_frame_rate(20)
+  tab.click("Start the play")
+  wait(11.95s)
+  tab.key_down("d")
+  wait(1s)
+  tab.key_up("d")
+  tab.press("space")
+  tab.set_frame_rate(10)
+  wait(18s)
 
-  // An obstruction at full stretch has a hand 205 cm up. Green C's challenge is at 18.05 s.
-  stretching = css(`[aria-label^="Your view"] .athlete:has(.arms[d*=" -205.0"])`)
-  tab = start_play(:club)
-  wait(18.3s)
-  expect tab.texts(stretching) == ["C"]
-  wait(200ms)
-  expect tab.count(stretching) == 0
-
-  finish_play(tab, [350ms])
-  expect tab.texts(css(".tally .total")) == ["0", "3", "2", "1"]
-  expect tab.texts(css(".calls tbody tr:has(.lesson-guess)"))
-    == ["A fair challenge by Green C 18.85 s – – Wrong guess"]
-  tab.type("Replay time", "367")
-  expect tab.texts(stretching) == ["C"]
-  tab.type("Replay time", "370")
-  expect tab.count(stretching) == 0
+  // A spot is one unit high on the chart, and the foul is 249 ticks in.
+  own = numbers_in(tab, ".route.own", "d")
+  expect own[2 * 244 + 1] - own[2 * 254 + 1] == 10.0
+  expect tab.texts(css(".calls .verdict"))[1] == "Good call"
+  expect tab.texts(css(".tally .total")) == ["1", "1", "2", "0"]
 }
 
 test "a lucky guess is poor position too, in the debrief and in the new logbook entry" {

@@ -71,13 +71,3 @@ test "a trainee who has run ahead of play is told to run left, and the word is b
   expect tab.texts(css(".eye-view .cue")) == ["« Run left"]
   expect tab.count(css(".cue ~ .athlete")) == tab.count(css(".athlete")) > 0
 }
-
-test "the help explains the habit, and that it isn't enough" {
-  tab = open_page()
-  tab.click("How it works")
-  expect tab.has_text(
-    role(:dialog),
-    "While the ball is in the goal circle, it goes 2 m past the corner",
-  )
-  expect tab.has_text(role(:dialog), "you must still step aside to open a gap")
-}

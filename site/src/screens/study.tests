@@ -1,5 +1,5 @@
 import test_tabs { BrowserTab, css, role, wait }
-import ../helpers { debrief_of_play, debrief_of_play_12, finish_play, numbers_in, start_play }
+import ../helpers { debrief_of_play, debrief_of_play_12, numbers_in }
 import ../rules/court { last_spot, place_of }
 import ../rules/drill { Drill }
 import ../rules/sight
@@ -186,30 +186,6 @@ test "a build-up keeps its incident wherever it's stopped, and other moves choos
     tab.type("Replay time", "{tick}")
     expect shown_by(tab) == (advice.seconds(tick), nearest_in_schools_1(tab), false)
   }
-}
-
-test "the chart draws the trainee's own run, and a suggestion that's no faster" {
-  set_time_limit(180s)
-  tab = start_play()
-  tab.key_down("d")
-  tab.key_down("left")
-  finish_play(tab, [])
-
-  // A line has an x and a y for each tick. A spot is one unit high, and spot 0 is at 152.
-  (own, suggested) = (numbers_in(tab, ".route.own", "d"), numbers_in(tab, ".route.suggested", "d"))
-  expect own[..2] == [70.0, 143.0] and suggested[..2] == [70.0, 143.0]
-
-  // The key went down during the first tick, so 61 ticks make 60 steps.
-  expect own[2 * 61..2 * 62] == [122.0, 83.0] and own[2 * 610..] == [590.0, 22.0]
-  expect suggested != own
-  for tick in 1..=610 {
-    expect (suggested[2 * tick + 1] - suggested[2 * tick - 1]).abs() <= 1.0
-  }
-
-  // At the first incident, 139 ticks in, the trainee had already reached the post.
-  tab.click("Incident 1")
-  expect numbers_in(tab, ".sightline:not(.faint):not(.suggested) .reached", "d")[..2]
-    == [3150.0, 825.0]
 }
 
 test "a trainee who takes the advice sees everything, and is offered no route" {

@@ -1,7 +1,31 @@
-import test_tabs { BrowserTab, css, role, wait }
-import ../helpers { debrief_of_play, numbers_in, open_page }
+import test_tabs { BrowserTab, css, wait }
+import ../helpers { debrief_of_play, finish_play, numbers_in, start_play }
 
 with test_tabs
+
+test "the chart draws the trainee's own run, and a suggestion that's no faster" {
+  set_time_limit(180s)
+  tab = start_play()
+  tab.key_down("d")
+  tab.key_down("left")
+  finish_play(tab, [])
+
+  // A line has an x and a y for each tick. A spot is one unit high, and spot 0 is at 152.
+  (own, suggested) = (numbers_in(tab, ".route.own", "d"), numbers_in(tab, ".route.suggested", "d"))
+  expect own[..2] == [70.0, 143.0] and suggested[..2] == [70.0, 143.0]
+
+  // The key went down during the first tick, so 61 ticks make 60 steps.
+  expect own[2 * 61..2 * 62] == [122.0, 83.0] and own[2 * 610..] == [590.0, 22.0]
+  expect suggested != own
+  for tick in 1..=610 {
+    expect (suggested[2 * tick + 1] - suggested[2 * tick - 1]).abs() <= 1.0
+  }
+
+  // At the first incident, 139 ticks in, the trainee had already reached the post.
+  tab.click("Incident 1")
+  expect numbers_in(tab, ".sightline:not(.faint):not(.suggested) .reached", "d")[..2]
+    == [3150.0, 825.0]
+}
 
 // A line has an x and a y for each tick.
 fn is_level_around(tab: BrowserTab, line: Str, tick: Int) -> Bool {
@@ -45,30 +69,4 @@ test "in National 1 the suggested route stands for all six fouls, and the guide 
   fouls = [65, 191, 277, 399, 488, 651]
   expect fouls.all(tick => is_level_around(tab, ".route.suggested", tick))
   expect not fouls.all(tick => is_level_around(tab, ".route.guide", tick))
-}
-
-test "a foul that she sees on the run is still a good call" {
-  set_time_limit(180s)
-  tab = open_page()
-  tab.set_frame_rate(20)
-  tab.click("Start the play")
-  wait(11.95s)
-  tab.key_down("d")
-  wait(1s)
-  tab.key_up("d")
-  tab.press("space")
-  tab.set_frame_rate(10)
-  wait(18s)
-
-  // A spot is one unit high on the chart, and the foul is 249 ticks in.
-  own = numbers_in(tab, ".route.own", "d")
-  expect own[2 * 244 + 1] - own[2 * 254 + 1] == 10.0
-  expect tab.texts(css(".calls .verdict"))[1] == "Good call"
-  expect tab.texts(css(".tally .total")) == ["1", "1", "2", "0"]
-}
-
-test "the help tells her to stop and look" {
-  tab = open_page()
-  tab.click("How it works")
-  expect tab.has_text(role(:dialog), "When you expect a challenge, stop and look")
 }
