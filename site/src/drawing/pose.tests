@@ -2,6 +2,7 @@ import test_tabs { css, wait }
 import ../helpers { finish_play, start_play }
 import ../rules/ball { ball_at }
 import ../rules/drill { Drill, Level, last_play_number }
+import ../rules/players { defender }
 import ../rules/script { Script }
 import ../rules/sight { body_radius }
 
@@ -74,6 +75,17 @@ test "a fair challenger who runs in has her arms down by then, and keeps them do
     expect pose_at(attack, challenge.by, F64(tick))
       == pose_at(unchallenged, challenge.by, F64(tick))
   }
+}
+
+test "in Club 1, Green C lowers her arms evenly, from 18.35 s to 18.45 s" {
+  attack = Play(Drill { level: :club, number: 1 })
+  expect [367.0, 368.0, 369.0].map(time => higher_hand(attack, time)) == ["205.0", "158.5", "112.0"]
+  expect higher_hand(with_challenges(attack, []), 369.0) == "112.0"
+}
+
+fn higher_hand(attack: Play, time: F64) -> Text {
+  hands = pose_at(attack, defender(:centre), time).hands
+  max(hands[0].height, hands[1].height).to_fixed(1)
 }
 
 // Four times a tick from before a challenge until after it, and the time in each tick at which the

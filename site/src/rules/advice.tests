@@ -109,6 +109,20 @@ test "a whistle just before an unanswered foul is named in its advice" {
     )
 }
 
+// In National 6, a fair challenge at tick 275 comes before the fourth foul, at 315.
+test "a whistle after a fair challenge is too early only in the second before the next foul" {
+  (tick, listed, advised) = each(
+    (294, "A fair challenge by Green C", "You didn't whistle in the three seconds after it."),
+    (
+      295,
+      "Too early: the foul hadn't happened yet",
+      "Your whistle at 14.75 s came before it, so it doesn't count.",
+    ),
+  )
+  expect about_stray(Play(Drill { level: :national, number: 6 }), Size(tick)) == listed
+  expect after_presses(:national, 6, [tick], 3) == (advised, [0, 1, 5, 1])
+}
+
 test "advice never says that a trainee didn't whistle for a foul if she guessed near it" (
   drill: Drill,
   is_facing_away: Bool,

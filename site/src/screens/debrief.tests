@@ -37,6 +37,39 @@ test "the debrief tells poor position from slow reactions and guesses" {
   ]
 }
 
+test "the debrief opens on the first incident that wasn't a good call, and sorting leaves it there" {
+  set_time_limit(180s)
+  tab = debrief_of_play(:schools, 1, [7.45s, 13.95s])
+  expect tab.texts(css(".tally .total")) == ["1", "1", "2", "0"]
+  expect tab.texts(css(".clock")) == ["12.45 s"]
+  expect tab.texts(css(".account h3")) == ["Late whistle. Contact by Green GA on Gold GD"]
+  expect tab.texts(css(".account p"))
+    == ["You had a clear view from 6.9 m. You whistled after 1.50 s. Aim for a second or less."]
+
+  // The last two have no whistle, and stay last either way.
+  for order in [[1, 2, 3, 4], [2, 1, 3, 4]] {
+    tab.click("Whistle after")
+    expect tab.texts(css(".calls tbody tr")).filter_map(row => row.cut('.').0.to_int()) == order
+    expect tab.texts(css(".calls tbody tr > :nth-child(4)"))[2..] == ["–", "–"]
+    expect tab.texts(css(".clock")) == ["12.45 s"]
+  }
+}
+
+test "with every call good, the debrief opens on the first, and the logbook names no fault" {
+  set_time_limit(180s)
+  tab = open_page()
+  tab.type("Play number", " 020 ")
+  tab.click("Start the play")
+  finish_play(tab, [4.35s, 9.95s, 21.65s, 27.05s])
+  expect tab.is_visible("Debrief · Schools play 20")
+  expect tab.texts(css(".tally .total")) == ["4", "0", "0", "0"]
+  expect tab.name_of(css("[aria-selected=true]")) == "Incident 1"
+  expect tab.texts(css(".clock")) == ["3.85 s"]
+  tab.click("Next play")
+  expect tab.texts(css(".progress hgroup p"))
+    == ["In 1 unguided play you could see 4 of 4 incidents."]
+}
+
 test "a second try is marked by itself" {
   set_time_limit(180s)
   tab = debrief_of_play_12([10.4s, 16s])

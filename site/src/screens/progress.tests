@@ -1,6 +1,7 @@
 import test_tabs { css, wait }
 import ../helpers {
-  debrief_of_play_12, expect_table_fits, finish_play, old_logbook, open_page, start_guided_play,
+  debrief_of_play, debrief_of_play_12, expect_table_fits, finish_play, old_logbook, open_page,
+  start_guided_play,
 }
 
 with test_tabs
@@ -24,6 +25,16 @@ test "the logbook keeps a finished play but not an abandoned one, until it's cle
   other.click("Clear the logbook")
   other.click("Clear")
   expect not other.is_visible("Your logbook") and not tab.is_visible("Your logbook")
+}
+
+test "the logbook has the debrief's figures, and play 1 comes after play 999" {
+  set_time_limit(180s)
+  tab = debrief_of_play(:club, 999, [])
+  expect tab.texts(css(".tally .total")) == ["0", "3", "2", "0"]
+  expect tab.texts(css(".kept-up b")) == ["Kept up: 36%", "Suggested route: 100%"]
+  tab.click("Next play")
+  expect tab.value("Play number") == "1" and tab.attribute("Club", "aria-pressed") == "true"
+  expect tab.texts(css(".progress tbody tr")) == ["1 Club 999 2 of 5 0 3 2 0 36% Unguided"]
 }
 
 test "a logbook that can't be read doesn't stop the page" {

@@ -1,5 +1,5 @@
 import test_tabs { BrowserTab, css, role, wait }
-import ../helpers { debrief_of_play, debrief_of_play_12, numbers_in }
+import ../helpers { debrief_of_play, debrief_of_play_12, finish_play, numbers_in }
 import ../rules/court { last_spot, place_of }
 import ../rules/drill { Drill }
 import ../rules/sight
@@ -127,6 +127,44 @@ test "whatever came before, a number ends any replay and goes to its moment, how
   tab.pointer_down()
   tab.pointer_up()
   expect shown_by(tab) == ("1.10 s", "Incident 1", false)
+}
+
+test "the arrow keys and End go from number to number, and end a replay" {
+  set_time_limit(180s)
+  tab = debrief_of_play(:schools, 1, [])
+  tab.click("Incident 2")
+  for (key, clock, number) in [
+    ("right", "18.70 s", 3), ("end", "23.50 s", 4), ("right", "6.95 s", 1),
+  ] {
+    tab.press(key)
+    expect shown_by(tab) == (clock, "Incident {number}", false)
+  }
+
+  tab.click("Replay it all")
+  wait(1s)
+  tab.press_in("Incident 1", "right")
+  wait(200ms)
+  expect shown_by(tab) == ("12.45 s", "Incident 2", false)
+}
+
+test "a build-up leaves nothing behind, for a replay of it all or for the next debrief" {
+  set_time_limit(300s)
+  tab = debrief_of_play(:schools, 1, [])
+  tab.click("Incident 4")
+  tab.click("Replay the build-up")
+  wait(500ms)
+  tab.click("Stop")
+  tab.click("Replay it all")
+  expect shown_by(tab) == ("0.00 s", "Incident 1", true)
+  wait(31s)
+  expect shown_by(tab) == ("30.50 s", "Incident 4", false)
+  expect tab.texts(css("figcaption")) == ["Your view", "From the suggested route"]
+
+  tab.click("Replay the build-up")
+  wait(500ms)
+  tab.click("Try it again")
+  finish_play(tab, [])
+  expect shown_by(tab) == ("6.95 s", "Incident 1", false)
 }
 
 test "stopping a build-up early keeps its incident, until the slider is moved" {
