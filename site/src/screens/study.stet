@@ -12,46 +12,25 @@ import ../drawing/sightlines { ClearStretches, Pin, Sightline, SuggestedTrack }
 import ../frames { ticks_between }
 import ../rules/advice
 import ../rules/play { Incident, Play }
+import ../rules/playhead { Playhead, indexes_of }
 import ../rules/review { Review }
-import ../rules/route { Route, ticks_per_second }
+import ../rules/route { Route }
 import ../rules/vector { Vector }
 
-const build_up_ticks = F64(3 * ticks_per_second)
-
 pub view Study(attack: Play, run: Route, guide: Route, better: Route?, marked: Review) {
-  // The time is in ticks. It starts at the first incident that there's something to learn from.
-  var time = time_of(attack, marked.findings.find_where(it => it.verdict() != :called) else 0)
-  var replay_until: F64? = none
+  var playhead = Playhead.opening(attack.incidents, marked)
 
-  // A build-up belongs to its incident, running or stopped, even while the one before is nearer.
-  var building_up_to: Size? = none
-
-  live indexes = indexes_of(attack)
-  live nearest = @indexes.min_by(index => (time_of(attack, index) - @time).abs()) else 0
-  live chosen = @building_up_to else @nearest
+  live time = @playhead.time
+  live chosen = @playhead.chosen(attack.incidents)
   live incident = attack.incidents[@chosen]
 
-  fn show(from: F64, until: F64? = none) {
-    @time = from
-    @replay_until = until
-    @building_up_to = none
-  }
-
-  fn replay_build_up(index: Size) {
-    moment = time_of(attack, index)
-    show(max(moment - build_up_ticks, 0.0), moment)
-    @building_up_to = index
-  }
-
   task replay {
-    run while @replay_until is not none
+    run while @playhead.is_replaying()
 
     var last_frame = await Window.next_frame()
     loop {
       now = await Window.next_frame()
-      end = @replay_until else return
-      @time = min(@time + ticks_between(last_frame, now), end)
-      if @time == end { @replay_until = none }
+      @playhead.advance(ticks_between(last_frame, now))
       last_frame = now
     }
   }
@@ -68,7 +47,7 @@ pub view Study(attack: Play, run: Route, guide: Route, better: Route?, marked: R
         guide={guide}
         marked={marked}
         chosen={@chosen}
-        on.choose={show(time_of(attack, value))}
+        on.choose={@playhead = Playhead.at_incident(attack.incidents, value)}
       />
       <Outlook caption="Your view" attack={attack} run={run} incident={@incident} time={@time}/>
       if better is some(route) {
@@ -89,25 +68,21 @@ pub view Study(attack: Play, run: Route, guide: Route, better: Route?, marked: R
           min="0"
           max={attack.last_tick()}
           value={@time.floor()}
-          on.input={show(value)}
+          on.input={@playhead = Playhead.at(value)}
         />
         <span class="clock">{advice.seconds(@time.to_int_clamped())}</span>
       </label>
       <div class="row">
-        <button on.click={replay_build_up(@chosen)}>
+        <button on.click={@playhead = Playhead.build_up(attack.incidents, @chosen)}>
           <Icon name={icons.play}/>"Replay the build-up"
         </button>
-        <button on.click={show(0.0, F64(attack.last_tick()))}>"Replay it all"</button>
-        if @replay_until is not none { <button on.click={@replay_until = none}>"Stop"</button> }
+        <button on.click={@playhead = Playhead.whole_play(attack.last_tick())}>
+          "Replay it all"
+        </button>
+        if @playhead.is_replaying() { <button on.click={@playhead.stop()}>"Stop"</button> }
       </div>
     </div>
   </div>
-}
-
-fn time_of(attack: Play, incident: Int) -> F64 { F64(attack.incidents[incident].tick) }
-
-fn indexes_of(attack: Play) -> List<Size> {
-  List.filled_by(attack.incidents.size, index => Size(index))
 }
 
 view Account(
@@ -137,7 +112,7 @@ view Account(
   <tabs.Tabs
     id="incidents"
     aria-label="Incidents"
-    items={indexes_of(attack)}
+    items={indexes_of(attack.incidents)}
     selected={chosen}
     on.select={on.choose(value)}
   >
