@@ -102,10 +102,24 @@ view Account(
     advice.about_whistle(@incident, @finding, marked.strays),
   ]
 
-  // The tabs only tell of a change, and an on.click round them doesn't hear their buttons. So this
-  // listens to the button itself, whose click comes from a finger, Enter and Space too.
-  fn choose_on_every_press(label: HTMLElement, index: Size) {
-    button = label.closest("[role=tab]") else panic("a label is inside its tab")
+  <Numbers attack={attack} marked={marked} chosen={chosen} on.choose={on.choose(value)}/>
+  <tabs.Panel id="incidents" class="account">
+    <h3>
+      <span class="verdict lesson-{@verdict.lesson.name}">"{@verdict.title}. "</span>
+      {advice.what_happened(@incident)}
+    </h3>
+    <p>{@sentences.filter(it => not it.is_empty()).join(" ")}</p>
+  </tabs.Panel>
+}
+
+// It takes two listeners to hear every choice. The arrow keys, Home and End make no click, so only
+// on.select hears those. But it's silent when the chosen number is pressed again, so only a click
+// tells of that. Both hear a press of any other number, and choosing it twice does no harm.
+view Numbers(attack: Play, marked: Review, chosen: Size, on.choose: Size) {
+  // An on.click round the tabs doesn't hear their buttons, so this listens to the button itself.
+  // Its click comes from a finger, Enter and Space too.
+  fn choose_on_click(number: HTMLElement, index: Size) {
+    button = number.closest("[role=tab]") else panic("a number is inside its tab")
     button.on_click(_ => on.choose(index))
   }
 
@@ -117,19 +131,15 @@ view Account(
     on.select={on.choose(value)}
   >
     view label(index) {
-      <span class="sr-only" on.mount={choose_on_every_press(element, index)}>"Incident "</span>
-      <span class="counter lesson-{marked.findings[index].verdict().lesson.name}">
+      <span class="sr-only">"Incident "</span>
+      <span
+        class="counter lesson-{marked.findings[index].verdict().lesson.name}"
+        on.mount={choose_on_click(element, index)}
+      >
         "{index + 1}"
       </span>
     }
   </tabs.Tabs>
-  <tabs.Panel id="incidents" class="account">
-    <h3>
-      <span class="verdict lesson-{@verdict.lesson.name}">"{@verdict.title}. "</span>
-      {advice.what_happened(@incident)}
-    </h3>
-    <p>{@sentences.filter(it => not it.is_empty()).join(" ")}</p>
-  </tabs.Panel>
 }
 
 view Overhead(attack: Play, run: Route, better: Route?, chosen: Size, time: F64) {
