@@ -1,9 +1,9 @@
 // Routes against time. On the map a route doubles back over itself, and here it's spread out.
 import ../rules/court { Spot, corner_spot, last_spot }
-import ../rules/planner { clear_stretches }
 import ../rules/play { Play }
 import ../rules/route { Route, ticks_per_second }
 import ../rules/vector { Vector }
+import ../rules/visibility { clear_stretches }
 import ./shapes { line_through }
 
 const left = 70.0

@@ -1,8 +1,8 @@
 // What the debrief adds to the map.
-import ../rules/planner { clear_stretches }
 import ../rules/play { Incident }
 import ../rules/route { Route, Stance }
 import ../rules/vector { Vector }
+import ../rules/visibility { clear_stretches }
 import ./court_map { track_between }
 import ./shapes { line_through, pair }
 

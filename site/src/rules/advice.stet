@@ -1,12 +1,12 @@
 // The debrief's sentences.
 import ./court { distance, spot_spacing }
 import ./heading { heading_to, turn_between }
-import ./planner { clear_spots }
 import ./play { Incident, Play }
 import ./players { everyone }
 import ./review { Finding }
 import ./route { Stance, ticks_per_second }
 import ./sight { half_field_of_view }
+import ./visibility { clear_spots }
 import ./whistles { answer_limit }
 
 pub fn seconds(ticks: Int) -> Text { "{(F64(ticks) / F64(ticks_per_second)).to_fixed(2)} s" }

@@ -4,9 +4,9 @@ import ./attempt
 import ./ball { ball_at }
 import ./court { Point, Spot, corner_spot, distance_squared, place_of, spot_spacing }
 import ./heading { heading_to }
-import ./planner
 import ./play { Incident, Play }
 import ./route { Route, Stance }
+import ./visibility { count_seen }
 
 const goal_line_spot = corner_spot + 200 / spot_spacing
 
@@ -47,7 +47,7 @@ pub fn seen_of_unseen(incidents: [Incident], run: Route, guide: Route) -> Size {
   })
 
   unseen = incidents.filter(it => it.sight_from(run.at(it.tick)) != :clear)
-  planner.count_seen(unseen, guide)
+  count_seen(unseen, guide)
 }
 
 spec fn ball_place(attack: Play, tick: Int) -> Point { ball_at(attack, F64(tick)).place.rounded() }

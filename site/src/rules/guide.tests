@@ -2,7 +2,7 @@ import ../helpers { idle_run }
 import ./attempt { Attempt }
 import ./controls { Controls }
 import ./drill { Drill, Level, last_play_number }
-import ./planner { count_seen }
+import ./visibility { clear_spots, count_seen }
 
 fn target_place(x: Int, y: Int) -> (Int, Int) {
   place = place_of(target(Point { x, y }))
@@ -52,7 +52,7 @@ test "in Schools 1 the guide is blocked at 6.95 s, and is behind the goal line f
 test "in Schools 12 the guide has an open line to the foul at 4.50 s, but is watching the ball" {
   attack = Play(Drill { level: :schools, number: 12 })
   (foul, stance) = (attack.incidents[0], route_for(attack).at(90))
-  expect foul.tick == 90 and planner.clear_spots(foul)[stance.spot]
+  expect foul.tick == 90 and clear_spots(foul)[stance.spot]
   expect foul.sight_from(stance) == :out_of_view
 }
 

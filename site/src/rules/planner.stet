@@ -7,6 +7,7 @@ import ./keeping_up { leeway }
 import ./play { Incident, Play }
 import ./route { Route, Stance, ticks_per_second, widest_turn }
 import ./sight
+import ./visibility { clear_spots, count_seen, facing, shows_from, visible_on }
 
 part planner_lemmas
 
@@ -33,16 +34,6 @@ const centimetres_to_lose_a_point = 4
 // Against those likings, this is about the least that keeps up for 60% of every play. More would
 // mean narrower views.
 const cost_of_a_tick_away = 40
-
-pub fn count_seen(incidents: [Incident], run: Route) -> Size {
-  claim result == visible_on(run, incidents)
-
-  incidents.count(incident => incident.sight_from(run.at(incident.tick)) == :clear)
-}
-
-spec fn visible_on(run: Route, incidents: [Incident]) -> Int {
-  incidents.count(incident => incident.is_visible_from(run.at(incident.tick)))
-}
 
 // Returns none if the trainee saw as many as the best route does.
 pub fn suggest(attack: Play, run: Route) -> Route? {
@@ -261,31 +252,4 @@ fn open_players(spot: Spot, incident: Incident) -> Int {
     own = incident.bodies[player.index()]
     sight.nearest_blocker(place_of(spot), own, incident.bodies.filter(body => body != own)) is none
   })
-}
-
-// For each spot, whether an umpire who stood there and faced the incident would have seen it.
-pub fn clear_spots(incident: Incident) -> List<Bool> {
-  claim result.size == last_spot + 1
-  claim every spot in 0..=last_spot { result[spot] == shows_from(spot, incident) }
-
-  List.filled_by(last_spot + 1, spot => {
-    heading = heading_to(place_of(spot), incident.place)
-    incident.sight_from(Stance { spot, heading }) == :clear
-  })
-}
-
-// The first and last spot of each unbroken stretch of the track that the incident shows from.
-pub fn clear_stretches(incident: Incident) -> List<(Spot, Spot)> {
-  is_clear = clear_spots(incident)
-  var stretches = List<(Spot, Spot)>()
-  for spot in 0..=last_spot {
-    if not is_clear[spot] { continue }
-    if spot > 0 and is_clear[spot - 1] {
-      stretches[stretches.size - 1].1 = spot
-    } else {
-      stretches.push((spot, spot))
-    }
-  }
-
-  stretches
 }

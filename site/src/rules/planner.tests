@@ -5,6 +5,7 @@ import ./court { Point }
 import ./drill { Drill, Level, last_play_number }
 import ./keeping_up { kept_up }
 import ./players { everyone }
+import ./visibility { clear_stretches }
 
 // A slow model that tries every legal step at every tick.
 fn most_that_can_be_seen(attack: Play, start: Spot) -> Int {
@@ -95,12 +96,6 @@ test "one incident is given up to see two" {
   // Here the first and the last could be seen instead, so it goes by where the guide is.
   tied = [opposite(10, 40), opposite(70, 80), opposite(75, 120)]
   expect best_spots(tied, 40, standing_at(70))[1..] == [70, 75]
-}
-
-test "a player's shadow splits the track in two" {
-  // She's halfway to the track, so her shadow there reaches 50 cm to each side of spot 40.
-  screened = contact(bodies: [Point { x: 2150, y: 1125 }])
-  expect clear_stretches(screened) == [(0, 37), (43, 130)]
 }
 
 // From spot 40 the line just gets between two players, whose shadows reach a metre to each side.

@@ -9,15 +9,6 @@ part of planner
 const most_for_comfort = 10_000
 const most_for_an_incident = 2 * most_for_comfort + 2 * set_ticks * cost_of_a_tick_unset
 
-spec fn facing(incident: Incident, spot: Spot) -> Stance {
-  Stance { spot, heading: heading_to(place_of(spot), incident.place) }
-}
-
-spec fn shows_from(spot: Spot, incident: Incident) -> Bool {
-  opaque
-  incident.is_visible_from(facing(incident, spot))
-}
-
 spec fn tick_before(index: Int, incidents: [Incident]) -> Size {
   require 0 <= index <= incidents.size
 

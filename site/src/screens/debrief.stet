@@ -6,6 +6,7 @@ import ../rules/planner
 import ../rules/play { Play }
 import ../rules/review { Lesson, Review }
 import ../rules/route { Route }
+import ../rules/visibility { count_seen }
 import ../session
 import ./calls_table { CallsTable }
 import ./guide_switch { GuideSwitch }
@@ -32,7 +33,7 @@ pub view Debrief(attack: Play, run: Route, guide: Route, whistles: [Size]) {
         <h2>"You could see {@marked.seen()} of {attack.incidents.size} incidents"</h2>
         <p>
           if @better is some(better) {
-            "The suggested route sees {planner.count_seen(attack.incidents, better)}, at your own running speed."
+            "The suggested route sees {count_seen(attack.incidents, better)}, at your own running speed."
           } else {
             "No route would have seen more."
           }
