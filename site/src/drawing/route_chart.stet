@@ -1,5 +1,5 @@
 // Routes against time. On the map a route doubles back over itself, and here it's spread out.
-import ../rules/court { Spot, corner_spot, last_spot }
+import ../rules/court { Spot, corner_spot, halfway_spot, last_spot }
 import ../rules/play { Play }
 import ../rules/route { Route, ticks_per_second }
 import ../rules/vector { Vector }
@@ -12,7 +12,7 @@ const top = 22.0
 const bottom = 152.0
 
 const landmarks: List<(Spot, Text)> = [
-  (9, "Halfway"),
+  (halfway_spot, "Halfway"),
   (34, "Goal third"),
   (corner_spot, "Corner"),
   (last_spot, "Post"),

@@ -2,10 +2,7 @@
 import ./ball { ball_at }
 import ./controls { Controls }
 import ./play { Play }
-import ./route { Route, Stance, ticks_per_second }
-
-// An umpire starts level with the centre circle, facing across the court.
-pub const start = Stance { spot: 9, heading: 270 }
+import ./route { Route, starting_stance, ticks_per_second }
 
 // A press during a blast is part of that blast, so a nervous double tap isn't marked as a guess.
 const blast_ticks = ticks_per_second / 2
@@ -16,13 +13,15 @@ pub type Attempt {
   pub readonly whistles: List<Size>,
   pub readonly time: F64,
 }
-  claim @run.stances[0] == start
+  claim @run.stances[0] == starting_stance
   // A double tap is never marked as two whistles.
   claim every i in 1..@whistles.size { is_half_a_second_or_more(@whistles[i] - @whistles[i - 1]) }
 
 spec fn is_half_a_second_or_more(ticks: Int) -> Bool { 2 * ticks >= ticks_per_second }
 
-pub fn Attempt.new() -> Attempt { Attempt { run: Route(start), whistles: [], time: 0.0 } }
+pub fn Attempt.new() -> Attempt {
+  Attempt { run: Route(starting_stance), whistles: [], time: 0.0 }
+}
 
 pub fn Attempt.tick(self) -> Size { @time.floor().to_int_clamped().to_size_clamped() }
 

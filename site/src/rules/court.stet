@@ -33,6 +33,7 @@ pub fn distance(a: Point, b: Point) -> Int { distance_squared(a, b).isqrt() }
 // The track is a row of spots, a metre outside the lines. It begins a little short of halfway,
 // follows the sideline to the corner, and follows the goal line as far as the post.
 pub const spot_spacing = 20
+pub const halfway_spot = 9
 pub const corner_spot = 90
 pub const last_spot = 130
 const corner = Point { x: length + 100, y: width + 100 }
@@ -61,6 +62,7 @@ pub fn nearest_spot(point: Point) -> Spot {
 }
 
 expect place_of(0) == Point { x: 1350, y: 1625 }
+expect place_of(halfway_spot) == Point { x: 1530, y: 1625 }
 expect place_of(corner_spot) == Point { x: 3150, y: 1625 }
 expect place_of(last_spot) == Point { x: 3150, y: 825 }
 expect nearest_spot(Point { x: 1555, y: 1700 }) == 10

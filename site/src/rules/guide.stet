@@ -1,11 +1,10 @@
 // The guide is a marker that keeps level with play. Unlike the suggested route it has no hindsight,
 // so it shows a habit that a trainee can take to a match.
-import ./attempt
 import ./ball { ball_at }
 import ./court { Point, Spot, corner_spot, distance_squared, place_of, spot_spacing }
 import ./heading { heading_to }
 import ./play { Incident, Play }
-import ./route { Route, Stance }
+import ./route { Route, Stance, starting_stance }
 import ./visibility { count_seen }
 
 const goal_line_spot = corner_spot + 200 / spot_spacing
@@ -13,7 +12,7 @@ const goal_line_spot = corner_spot + 200 / spot_spacing
 pub fn route_for(attack: Play) -> Route {
   claim follows_the_ball(result, attack) and result.stances.size == attack.frames.size
 
-  var run = Route(attempt.start)
+  var run = Route(starting_stance)
   for tick in 0..attack.last_tick() {
     run.step_toward(goal(run.latest(), ball_at(attack, F64(tick)).place.rounded()))
   }
@@ -54,7 +53,7 @@ spec fn ball_place(attack: Play, tick: Int) -> Point { ball_at(attack, F64(tick)
 
 // Each step goes by where the ball was as that step began.
 spec fn follows_the_ball(run: Route, attack: Play) -> Bool {
-  run.stances[0] == attempt.start and every tick in 1..run.stances.size {
+  run.stances[0] == starting_stance and every tick in 1..run.stances.size {
     (from, ball) = (run.stances[tick - 1], ball_place(attack, tick - 1))
     run.stances[tick]
       == from.toward(Stance { spot: target(ball), heading: heading_to(from.place(), ball) })

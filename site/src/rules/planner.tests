@@ -5,6 +5,7 @@ import ./court { Point }
 import ./drill { Drill, Level, last_play_number }
 import ./keeping_up { kept_up }
 import ./players { everyone }
+import ./route { starting_stance }
 import ./visibility { clear_stretches }
 
 // A slow model that tries every legal step at every tick.
@@ -39,8 +40,8 @@ test "every play that the page offers can be planned, and its route sees every i
   set_time_limit(300s)
   attack = Play(Drill { level: each(Level.all), number: each(1..=last_play_number) })
   claim can_be_planned(attack)
-  expect most_that_can_be_seen(attack, attempt.start.spot) == attack.incidents.size
-  expect count_seen(attack.incidents, best_route(attack, attempt.start)) == attack.incidents.size
+  expect most_that_can_be_seen(attack, starting_stance.spot) == attack.incidents.size
+  expect count_seen(attack.incidents, best_route(attack, starting_stance)) == attack.incidents.size
 }
 
 test "in each replaced play, the suggested route sees every incident, and so can the trainee" {
@@ -122,7 +123,7 @@ test "in Schools 1 the route stands in the wide view, though a sliver is nearer 
   attack = Play(Drill { level: :schools, number: 1 })
   expect clear_stretches(attack.incidents[0]) == [(1, 11), (19, 19), (38, 38)]
   expect guide.route_for(attack).at(139).spot == 30
-  expect 1 < best_route(attack, attempt.start).at(139).spot < 11
+  expect 1 < best_route(attack, starting_stance).at(139).spot < 11
 }
 
 test "a spot 4 m from the guide is out of touch for a second there, and a metre's run each way" {
@@ -144,7 +145,7 @@ test "the planned route keeps up for 60% of every play and 90% on average, with 
   var shares = List<Int>(), slivers = 0, half_hidden = 0
   for number in 1..=last_play_number {
     attack = Play(Drill { level, number })
-    run = best_route(attack, attempt.start)
+    run = best_route(attack, starting_stance)
     shares.push(kept_up(run, guide.route_for(attack)))
     for incident in attack.incidents {
       spot = run.at(incident.tick).spot
@@ -222,7 +223,7 @@ fn soonest_view_of(incident: Incident) -> Int {
   open = List
     .filled_by(last_spot + 1, spot => Spot(spot))
     .filter(spot => sight.nearest_blocker(place_of(spot), incident.place, incident.bodies) is none)
-  open.map(spot => (spot - attempt.start.spot).abs()).min() else panic("every incident shows")
+  open.map(spot => (spot - starting_stance.spot).abs()).min() else panic("every incident shows")
 }
 
 test "the planned route is set for every foul, but for eleven that no route sees and is set for" {
@@ -234,7 +235,7 @@ test "the planned route is set for every foul, but for eleven that no route sees
   )
   for number in 1..=last_play_number {
     attack = Play(Drill { level, number })
-    run = best_route(attack, attempt.start)
+    run = best_route(attack, starting_stance)
     expect attack.incidents[1..].all(incident => is_set_for(run, incident))
 
     first = attack.incidents[0]
@@ -253,6 +254,6 @@ test "a wide view is given up to be set, but a foul isn't" {
 
 test "between fouls the route goes back to the guide" {
   attack = Play(Drill { level: :schools, number: 1 })
-  (run, guide_run) = (best_route(attack, attempt.start), guide.route_for(attack))
+  (run, guide_run) = (best_route(attack, starting_stance), guide.route_for(attack))
   for tick in [60, 190, 330, 430, 600] { expect run.at(tick).spot == guide_run.at(tick).spot }
 }

@@ -1,12 +1,11 @@
 // A whole attack, worked out before the trainee sees any of it.
-import ./attempt
 import ./court { Point, distance }
 import ./drill { Drill }
 import ./heading { direction_of }
 import ./movement
 import ./planner
 import ./players { Player }
-import ./route { Route, Stance }
+import ./route { Route, Stance, starting_stance }
 import ./script { Challenge, Foul, Script }
 import ./sight { Sight }
 
@@ -24,7 +23,7 @@ pub fn Play.new(drill: Drill) -> Play {
 
   // Nobody is marked down for what she couldn't have got to see.
   claim any run: Route {
-    run.stances[0] == attempt.start
+    run.stances[0] == starting_stance
       and every incident in result.incidents { incident.is_visible_from(run.at(incident.tick)) }
   }
 
@@ -36,7 +35,7 @@ pub fn Play.new(drill: Drill) -> Play {
       fouls = plan.challenges.filter(challenge => not challenge.is_fair)
       incidents = fouls.map(challenge => incident_of(challenge, frames[challenge.tick]))
       attack = Play { drill, plan, frames, incidents }
-      if planner.can_see_everything(attack, attempt.start) { return attack }
+      if planner.can_see_everything(attack, starting_stance) { return attack }
     }
 
     draft += 1

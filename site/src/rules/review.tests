@@ -1,8 +1,7 @@
 import ../helpers { contact, idle_review, totals }
-import ./attempt
 import ./court { Point }
 import ./drill { Drill, Level }
-import ./route { Stance }
+import ./route { Stance, starting_stance }
 import ./script { Script }
 
 // The umpire stands at (2150, 1625) throughout, and faces across the court.
@@ -127,7 +126,7 @@ test "whenever the whistles come, the marks agree with a slow model" (drill: Dri
       var blown = List<Size>()
       for tick in first..=attack.last_tick() by beat { blown.push(tick) }
 
-      marked = Review(attack, Route(attempt.start), blown)
+      marked = Review(attack, Route(starting_stance), blown)
       expect (marked.findings.map(it => it.reaction), marked.strays)
         == mark_tick_by_tick(attack, blown)
     }

@@ -1,6 +1,6 @@
 // Where an umpire stood and faced, tick by tick. The trainee's run and the suggested one are both
 // a Route, so the same limits hold for both.
-import ./court { Point, Spot, distance_squared, place_of }
+import ./court { Point, Spot, distance_squared, halfway_spot, place_of }
 import ./heading { Heading, turn_between }
 
 pub const ticks_per_second = 20
@@ -11,6 +11,10 @@ const longest_step = running_speed / ticks_per_second
 pub const widest_turn = turning_speed / ticks_per_second
 
 pub data Stance { spot: Spot, heading: Heading }
+
+// The trainee, the guide and the suggested route all start level with the centre circle, facing
+// across the court.
+pub const starting_stance = Stance { spot: halfway_spot, heading: 270 }
 
 pub fn Stance.place(self) -> Point { place_of(@spot) }
 
