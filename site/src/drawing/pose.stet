@@ -2,17 +2,9 @@
 import ../rules/ball { Ball, place_at }
 import ../rules/play { Play }
 import ../rules/players { Player }
-import ../rules/script { Challenge }
+import ../rules/script { Foul }
 import ../rules/vector { Vector }
-
-// A challenge starts sharply, so that there's little doubt about when it happened.
-const wind_up_ticks = 2.0
-const held_ticks = 10.0
-const recovery_ticks = 6.0
-
-// From closer than this, in centimetres, the move would be a foul. So a fair one may be cut short.
-const closest_fair_gap = 90.0
-const least_held_ticks = 6.0
+import ./effort { challenger_effort, fouled_effort }
 
 // A point of the body, by how far it is from where the player stands and how high, in centimetres.
 pub data Joint { offset: Vector = Vector {}, height: F64 }
@@ -35,7 +27,12 @@ pub fn Pose.new(attack: Play, player: Player, in_play: Ball, time: F64) -> Pose 
   for challenge in attack.plan.challenges {
     if challenge.by.pair != player.pair { continue }
     toward = (place_at(attack, player.opponent(), time) - place).resized(1.0)
-    pose.act(attack, challenge, player, toward, time - F64(challenge.tick))
+    since = time - F64(challenge.tick)
+    if player == challenge.by {
+      pose.lunge(challenge.foul, toward, challenger_effort(attack, challenge, since))
+    } else if not challenge.is_fair {
+      pose.reel(challenge.foul, toward, fouled_effort(since))
+    }
   }
 
   pose
@@ -59,58 +56,20 @@ fn running(facing: Vector, velocity: Vector, phase: F64) -> Pose {
   }
 }
 
-// `since` is the time since the challenge's own tick.
-fn Pose.act(
-  edit self,
-  attack: Play,
-  challenge: Challenge,
-  player: Player,
-  toward: Vector,
-  since: F64,
-) {
-  if player == challenge.by {
-    effort = min(effort_at(since), most_effort_at(attack, challenge, since))
-    (reach, height) = match challenge.foul {
-      :contact => (68.0, 130.0)
-      :obstruction => (52.0, 200.0)
-    }
-
-    @facing = @facing.mixed(toward, effort)
-    @lean = @lean.mixed(toward * 14.0, effort)
-    @reach_for(Joint { offset: toward * reach, height }, 16.0, effort)
-  } else if not challenge.is_fair {
-    // She only reels once she's been fouled.
-    effort = effort_at(since - wind_up_ticks)
-    @lean = @lean.mixed(toward * (if challenge.foul == :contact { -34.0 } else { -16.0 }), effort)
-  }
-}
-
-// This goes from 0 to 1 and back, and first reaches 1 at the challenge's tick.
-fn effort_at(since: F64) -> F64 {
-  min(1.0 + since / wind_up_ticks, 1.0 - (since - held_ticks) / recovery_ticks).clamp(0.0, 1.0)
-}
-
-// A fair challenger lowers her arms in the time that she has before the two come too close.
-fn most_effort_at(attack: Play, challenge: Challenge, since: F64) -> F64 {
-  if not challenge.is_fair { return 1.0 }
-  too_close = first_tick_too_close(attack, challenge) else return 1.0
-
-  // The players are drawn between ticks, so they may be too close at any time after the one before.
-  down = too_close - 1.0
-  ((down - since) / max(down - least_held_ticks, 1.0)).clamp(0.0, 1.0)
-}
-
-// This counts from the challenge's own tick, and looks only as far as the move would last.
-fn first_tick_too_close(attack: Play, challenge: Challenge) -> F64? {
-  var since = -wind_up_ticks
-  while since <= held_ticks + recovery_ticks {
-    time = F64(challenge.tick) + since
-    gap = place_at(attack, challenge.by.opponent(), time) - place_at(attack, challenge.by, time)
-    if gap.length() < closest_fair_gap { return since }
-    since += 1.0
+// A fair challenge is the same move as its foul.
+fn Pose.lunge(edit self, foul: Foul, toward: Vector, effort: F64) {
+  (reach, height) = match foul {
+    :contact => (68.0, 130.0)
+    :obstruction => (52.0, 200.0)
   }
 
-  none
+  @facing = @facing.mixed(toward, effort)
+  @lean = @lean.mixed(toward * 14.0, effort)
+  @reach_for(Joint { offset: toward * reach, height }, 16.0, effort)
+}
+
+fn Pose.reel(edit self, foul: Foul, toward: Vector, effort: F64) {
+  @lean = @lean.mixed(toward * (if foul == :contact { -34.0 } else { -16.0 }), effort)
 }
 
 fn Pose.reach_for(edit self, target: Joint, spread: F64, share: F64) {

@@ -3,7 +3,7 @@ import ../helpers { finish_play, start_play }
 import ../rules/ball { ball_at }
 import ../rules/drill { Drill, Level, last_play_number }
 import ../rules/players { defender }
-import ../rules/script { Script }
+import ../rules/script { Challenge, Script }
 import ../rules/sight { body_radius }
 
 test "in a contact a hand reaches the other player, and in a fair challenge none does" (

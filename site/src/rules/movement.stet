@@ -2,7 +2,7 @@
 import ./court { Point, goal_circle_radius }
 import ./drill { Level }
 import ./players { Pair, Player, everyone }
-import ./script { Beat, Challenge, Script }
+import ./script { Beat, Challenge, Script, closing_in_ticks, holding_ticks }
 import ./vector { Vector }
 
 // Play goes on after the shot, so that there's time to whistle for a foul on the shooter.
@@ -16,10 +16,6 @@ const line_margin = 30.0
 // These are in centimetres a tick. A defender is quicker, or she would lose her player.
 const attacker_speed = 21.0
 const defender_speed = 28.0
-
-// Both players hold their ground from a little before a challenge until a little after it.
-const closing_in_ticks = 16
-const holding_ticks = 6
 
 data Runner { place: Vector, velocity: Vector = Vector {} }
 

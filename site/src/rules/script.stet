@@ -21,9 +21,18 @@ pub data Challenge { tick: Size, by: Player, foul: Foul, is_fair: Bool }
 
 const fair_gap = 135
 
+// From closer than this the move would be a foul. If the two come so close after a fair challenge,
+// the challenger has her arms down by then.
+pub const closest_fair_gap = 90
+
 pub fn Challenge.gap(self) -> Int {
   if @is_fair { fair_gap } else { @foul.gap }
 }
+
+// The two hold their ground from a little before a challenge until a little after it. A fair
+// challenger stays at full stretch for all of `holding_ticks`, which is fair only because they do.
+pub const closing_in_ticks = 16
+pub const holding_ticks = 6
 
 // Where an attacker runs, and how many degrees round from her goal side she's marked.
 pub data Lead { target: Point, marking_angle: Int }
