@@ -42,7 +42,7 @@ view Page() {
         <Debrief
           attack={session.attack}
           run={session.trainee.run}
-          guide={session.guide_run}
+          guide_run={session.guide_run}
           whistles={session.trainee.whistles}
         />
       } else {

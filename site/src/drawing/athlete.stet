@@ -3,7 +3,7 @@ import ../rules/vector { Vector }
 import ./camera { Camera }
 import ./pose { Joint, sides }
 import ./scene { Figure }
-import ./shapes { line_through, pair, polygon }
+import ./shapes { coordinates, line_through, polygon }
 
 const skin_tones: List<Literal> = ["#6b4026", "#4e2e1c", "#8a5634", "#5c3620", "#a06a42"]
 
@@ -28,11 +28,11 @@ pub view Athlete(figure: Figure, lens: Camera) {
     />
     <path class="arms" stroke={skin} d={arms_and_neck(hands, lean)}/>
     <path class="dress" d={dress(lean)}/>
-    <g transform="translate({pair(Vector { x: lean * 0.75, y: -128.0 })})">
+    <g transform="translate({coordinates(Vector { x: lean * 0.75, y: -128.0 })})">
       <rect class="bib" x="-14" y="-10" width="28" height="20" rx="3"/>
       <text y="5.5">{figure.player.bib()}</text>
     </g>
-    <g transform="translate({pair(Vector { x: lean * 1.3, y: -167.0 })})">
+    <g transform="translate({coordinates(Vector { x: lean * 1.3, y: -167.0 })})">
       <circle class="hair" cx={-turn * 9.0} cy="-11" r="6.5"/>
       <circle class="hair" r="12.5"/>
       if figure.pose.facing.along(outward) < 0.6 {

@@ -3,7 +3,7 @@ import ../rules/court { Spot, place_of }
 import ../rules/sight { body_radius, half_field_of_view }
 import ../rules/vector { Vector }
 import ./scene { Figure, Scene, Viewpoint }
-import ./shapes { Burst, line_through, pair, polygon }
+import ./shapes { Burst, coordinates, line_through, polygon }
 
 const top_left = Vector { x: 890.0, y: -70.0 }
 const size = Vector { x: 2400.0, y: 1840.0 }
@@ -24,7 +24,7 @@ pub view CourtMap(shown: Scene, shows_hidden: Bool = false, children: view(), ..
   <svg
     class="map"
     class.shows-hidden={shows_hidden}
-    viewBox="{pair(top_left)} {pair(size)}"
+    viewBox="{coordinates(top_left)} {coordinates(size)}"
     role="img"
     ...
   >
@@ -72,7 +72,7 @@ view Counter(figure: Figure) {
   <g
     class="player {figure.player.team.name}"
     class.hidden={figure.is_hidden}
-    transform="translate({pair(figure.place)})"
+    transform="translate({coordinates(figure.place)})"
   >
     <circle r={body_radius}/>
     <text y={if figure.player.team == :gold { -40 } else { 80 }}>
@@ -85,7 +85,7 @@ pub view Umpire(at: Viewpoint, is_suggested: Bool = false) {
   <g
     class="umpire"
     class.suggested={is_suggested}
-    transform="translate({pair(at.place)}) rotate({at.heading.to_fixed(0)})"
+    transform="translate({coordinates(at.place)}) rotate({at.heading.to_fixed(0)})"
   >
     <path d="M 74 0 L 22 -34 A 41 41 0 1 0 22 34 Z"/>
     <circle r="14"/>

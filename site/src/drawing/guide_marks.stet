@@ -7,10 +7,11 @@ import ./shapes { line_through }
 
 // The guide, and the stretch of track in which an umpire is keeping up. `share` is how far play has
 // gone toward the next tick, so that they move as smoothly as the umpire does.
-pub view GuideOnMap(guide: Route, tick: Size, share: F64) {
-  (from, to) = (stretch_round(guide.at(tick).spot), stretch_round(guide.at(tick + 1).spot))
+pub view GuideOnMap(guide_run: Route, tick: Size, share: F64) {
+  (from, to) = (stretch_round(guide_run.at(tick).spot), stretch_round(guide_run.at(tick + 1).spot))
   stretch = List.filled_by(from.size, i => from[i].mixed(to[i], share))
-  middle = Vector.at(guide.at(tick).place()).mixed(Vector.at(guide.at(tick + 1).place()), share)
+  middle =
+    Vector.at(guide_run.at(tick).place()).mixed(Vector.at(guide_run.at(tick + 1).place()), share)
 
   <g class="guide">
     <path d={line_through(stretch)}/>

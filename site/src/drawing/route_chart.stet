@@ -18,20 +18,20 @@ const landmarks: List<(Spot, Text)> = [
   (last_spot, "Post"),
 ]
 
-pub view RouteChart(attack: Play, run: Route, guide: Route, better: Route?, time: F64) {
+pub view RouteChart(attack: Play, run: Route, guide_run: Route, better: Route?, time: F64) {
   <svg
     class="chart"
     viewBox="0 0 600 172"
     role="img"
     aria-label="How far along the lines each route was, through the play"
   >
-    <Plot attack={attack} run={run} guide={guide} better={better}/>
+    <Plot attack={attack} run={run} guide_run={guide_run} better={better}/>
     <path class="now" d="M {x_of(attack, time)} {top} V {bottom}"/>
   </svg>
 }
 
 // This is all that stays still during a replay.
-view Plot(attack: Play, run: Route, guide: Route, better: Route?) {
+view Plot(attack: Play, run: Route, guide_run: Route, better: Route?) {
   for (spot, name) in landmarks key spot {
     <path class="grid" d="M {left} {y_of(spot)} H {right}"/>
     <text x={left - 6.0} y={y_of(spot) + 4.0} text-anchor="end">{name}</text>
@@ -50,7 +50,7 @@ view Plot(attack: Play, run: Route, guide: Route, better: Route?) {
       d={clear_stretches(incident).map(((from, to)) => bar_between(x, from, to)).join("")}
     />
   }
-  <path class="route guide" d={line_of(attack, guide)}/>
+  <path class="route guide" d={line_of(attack, guide_run)}/>
   if better is some(route) { <path class="route suggested" d={line_of(attack, route)}/> }
   <path class="route own" d={line_of(attack, run)}/>
 }

@@ -1,10 +1,10 @@
 // Pieces of SVG that several drawings use.
 import ../rules/vector { Vector }
 
-pub fn pair(point: Vector) -> Text { "{point.x.to_fixed(1)} {point.y.to_fixed(1)}" }
+pub fn coordinates(point: Vector) -> Text { "{point.x.to_fixed(1)} {point.y.to_fixed(1)}" }
 
 pub fn line_through(points: [Vector]) -> Text {
-  if points.is_empty() { "" } else { "M {points.map(pair).join(" L ")} " }
+  if points.is_empty() { "" } else { "M {points.map(coordinates).join(" L ")} " }
 }
 
 pub fn polygon(points: [Vector]) -> Text {

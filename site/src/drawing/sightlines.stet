@@ -4,7 +4,7 @@ import ../rules/route { Route, Stance }
 import ../rules/vector { Vector }
 import ../rules/visibility { clear_stretches }
 import ./court_map { track_between }
-import ./shapes { line_through, pair }
+import ./shapes { coordinates, line_through }
 
 // The line is solid for as far as the umpire could see along it, and dotted from there on.
 pub view Sightline(
@@ -18,7 +18,7 @@ pub view Sightline(
   direction = (target - eye).resized(1.0)
   end = match sight {
     :clear => target
-    :out_of_view => eye
+    :facing_away => eye
     :blocked(index) => eye + direction * (Vector.at(incident.bodies[index]) - eye).along(direction)
   }
 
@@ -46,7 +46,7 @@ pub view Pin(incident: Incident, stance: Stance, number: Int, is_faint: Bool) {
     class="pin"
     class.clear={incident.sight_from(stance) == :clear}
     class.faint={is_faint}
-    transform="translate({pair(place)})"
+    transform="translate({coordinates(place)})"
   >
     <rect x="-36" y="-36" width="72" height="72" rx="14"/>
     <text y="18">"{number}"</text>

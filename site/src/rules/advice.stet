@@ -22,7 +22,7 @@ pub fn about_sight(incident: Incident, stance: Stance) -> Text {
     :clear => "You had a clear view from {metres(distance(stance.place(), incident.place))}."
     :blocked(index) if everyone[index].pair == incident.offender.pair => "You were in line with the pair, so {everyone[index].title()} hid the gap. {remedy(incident, stance)}"
     :blocked(index) => "{everyone[index].title()} was in the way. {remedy(incident, stance)}"
-    :out_of_view => {
+    :facing_away => {
       turn = turn_between(stance.heading, heading_to(stance.place(), incident.place))
 
       // The turn is rounded, so it can come to the very angle that's still in view.
@@ -52,10 +52,10 @@ fn remedy(incident: Incident, stance: Stance) -> Text {
 }
 
 // This is empty for an incident that the trainee could see herself.
-pub fn about_guide(incident: Incident, stance: Stance, guide: Stance) -> Text {
+pub fn about_guide(incident: Incident, stance: Stance, guide_stance: Stance) -> Text {
   if incident.sight_from(stance) == :clear { return "" }
-  if incident.sight_from(guide) != :clear { return "The guide didn't see that one either." }
-  match guide.spot - stance.spot {
+  if incident.sight_from(guide_stance) != :clear { return "The guide didn't see that one either." }
+  match guide_stance.spot - stance.spot {
     0 => "The guide saw it, from where you stood, by watching the ball."
     steps => "The guide saw it, from {metres(steps.abs() * spot_spacing)} to your {side(steps)} along the track."
   }

@@ -66,7 +66,7 @@ test with_no_strays {
 }
 
 test "a trainee who couldn't see an incident is never told to whistle for it" {
-  unseen = each(Sight.out_of_view, Sight.blocked(0))
+  unseen = each(Sight.facing_away, Sight.blocked(0))
   expect with_no_strays(Finding { sight: unseen, reaction: none })
     == "You were right not to whistle for what you couldn't see."
   expect with_no_strays(Finding { sight: unseen, reaction: 30 })

@@ -40,13 +40,13 @@ fn target(ball: Point) -> Spot {
 }
 
 // How many of the incidents under Poor position the guide saw. No whistle comes into it.
-pub fn seen_of_unseen(incidents: [Incident], run: Route, guide: Route) -> Size {
+pub fn seen_of_unseen(incidents: [Incident], run: Route, guide_run: Route) -> Size {
   claim result == incidents.count(it => {
-    it.is_visible_from(guide.at(it.tick)) and not it.is_visible_from(run.at(it.tick))
+    it.is_visible_from(guide_run.at(it.tick)) and not it.is_visible_from(run.at(it.tick))
   })
 
   unseen = incidents.filter(it => it.sight_from(run.at(it.tick)) != :clear)
-  count_seen(unseen, guide)
+  count_seen(unseen, guide_run)
 }
 
 spec fn ball_place(attack: Play, tick: Int) -> Point { ball_at(attack, F64(tick)).place.rounded() }

@@ -53,7 +53,7 @@ test "in Schools 12 the guide has an open line to the foul at 4.50 s, but is wat
   attack = Play(Drill { level: :schools, number: 12 })
   (foul, stance) = (attack.incidents[0], route_for(attack).at(90))
   expect foul.tick == 90 and clear_spots(foul)[stance.spot]
-  expect foul.sight_from(stance) == :out_of_view
+  expect foul.sight_from(stance) == :facing_away
 }
 
 test "over all the plays, the guide sees 63% of incidents, against 47% from halfway" {

@@ -15,7 +15,7 @@ test "only the latest fifty plays are kept" {
 test "the commonest fault is counted over every play" {
   var book = Logbook {}
   add_unguided(edit book, Review {
-    findings: [Finding { sight: :out_of_view, reaction: none }],
+    findings: [Finding { sight: :facing_away, reaction: none }],
     strays: [5],
   })
 
@@ -34,7 +34,7 @@ test "a tie for the commonest fault goes to position, and then to reactions" {
   add_unguided(edit book, Review { findings: [missed], strays: [5] })
   expect book.commonest_fault() == :reaction
   add_unguided(edit book, Review {
-    findings: [Finding { ..missed, sight: :out_of_view }],
+    findings: [Finding { ..missed, sight: :facing_away }],
     strays: [],
   })
 

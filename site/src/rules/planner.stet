@@ -152,17 +152,17 @@ fn best_spots(incidents: [Incident], start: Spot, guide_run: Route) -> List<Spot
     invariant every plan in plans { is_sound(plan, done, incidents, start) }
     invariant if can_be_weighed(incidents) {
       every rival: Route {
-        if rival.stances[0].spot == start { keep_up_with(plans, rival, done, incidents) }
+        if rival.stances[0].spot == start { has_match_for(plans, rival, done, incidents) }
       }
     }
 
     longer = extended(plans, incident, incident.tick - tick, guide_run)
     prove every rival: Route {
       if can_be_weighed(incidents) and rival.stances[0].spot == start {
-        keep_up_with(longer, rival, done + 1, incidents)
+        has_match_for(longer, rival, done + 1, incidents)
       }
     } by {
-      still_keep_up(plans, longer, rival, done, incidents)
+      still_has_match(plans, longer, rival, done, incidents)
     }
 
     (plans, tick) = (longer, incident.tick)

@@ -196,7 +196,7 @@ test "a trainee who runs Schools 1 as the guide does misses a foul, and is shown
 // On one spot, with the place of the foul in view, at each of these ticks.
 fn stands_and_watches(run: Route, incident: Incident, from: Int, to: Int) -> Bool {
   run.stances[from..to + 1].all(stance => {
-    stance.spot == run.at(incident.tick).spot and incident.sight_from(stance) != :out_of_view
+    stance.spot == run.at(incident.tick).spot and incident.sight_from(stance) != :facing_away
   })
 }
 

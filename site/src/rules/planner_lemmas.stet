@@ -39,7 +39,8 @@ spec fn is_sound(plan: Plan, done: Int, incidents: [Incident], start: Spot) -> B
       <= worth_of_seeing * shown_by(plan.spots, incidents) + most_for_an_incident * done
 }
 
-spec fn keep_up_with(plans: [Plan], rival: Route, done: Int, incidents: [Incident]) -> Bool {
+// Some plan ends where the rival stands, and is worth about as much as all that the rival has seen.
+spec fn has_match_for(plans: [Plan], rival: Route, done: Int, incidents: [Incident]) -> Bool {
   require 0 <= done <= incidents.size
 
   any plan in plans {
@@ -87,7 +88,7 @@ proof fn runs_a_spot_a_tick(run: Route, from: Size, to: Size) {
   }
 }
 
-proof fn still_keep_up(
+proof fn still_has_match(
   plans: [Plan],
   longer: [Plan],
   rival: Route,
@@ -98,12 +99,12 @@ proof fn still_keep_up(
 
   spec (incident, since) = (incidents[done], tick_before(done, incidents))
 
-  require keep_up_with(plans, rival, done, incidents)
+  require has_match_for(plans, rival, done, incidents)
   require every spot in 0..=last_spot {
     cover(longer, spot, plans, incident, incident.tick - since)
   }
 
-  claim keep_up_with(longer, rival, done + 1, incidents)
+  claim has_match_for(longer, rival, done + 1, incidents)
 
   runs_a_spot_a_tick(rival, since, incident.tick)
 

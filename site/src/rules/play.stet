@@ -73,7 +73,7 @@ pub fn Play.last_tick(self) -> Size { @frames.size - 1 }
 // alike.
 pub fn Incident.sight_from(self, stance: Stance) -> Sight {
   claim (result == :clear) == @is_visible_from(stance)
-  claim (result == :out_of_view) == not sight.is_ahead(stance, @place)
+  claim (result == :facing_away) == not sight.is_ahead(stance, @place)
   claim if result is :blocked(by) {
     by < @bodies.size and sight.hides(@bodies[by], stance.place(), @place)
   }

@@ -61,7 +61,7 @@ test "from every spot and at every heading, an incident is in view to 45 degrees
     incident = contact(place: Point { ..court.place_of(spot), y: 100 })
     for heading in 0..360 {
       expect incident.sight_from(Stance { spot, heading })
-        == if 225 <= heading <= 315 { :clear } else { :out_of_view }
+        == if 225 <= heading <= 315 { :clear } else { :facing_away }
     }
   }
 }

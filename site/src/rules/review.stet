@@ -18,7 +18,7 @@ pub table Verdict | title: Str             | lesson: Lesson {
   late            | "Late whistle"         | :reaction
   missed          | "Missed in plain view" | :reaction
   blocked         | "View blocked"         | :position
-  facing_away     | "Out of view"          | :position
+  out_of_view     | "Out of view"          | :position
   guessed         | "Lucky guess"          | :guess
 }
 
@@ -37,14 +37,14 @@ pub fn Finding.verdict(self) -> Verdict {
   claim (result == :called)
     == (@sight == :clear and @reaction is some(ticks) and ticks <= prompt_limit)
   claim (result == :missed) == (@sight == :clear and @reaction is none)
-  claim (result == :facing_away) == (@sight == :out_of_view and @reaction is none)
+  claim (result == :out_of_view) == (@sight == :facing_away and @reaction is none)
 
   match (@sight, @reaction) {
     (:clear, some(ticks)) => if ticks <= prompt_limit { :called } else { :late }
     (:clear, none) => :missed
     (_, some(_)) => :guessed
     (:blocked(_), none) => :blocked
-    (:out_of_view, none) => :facing_away
+    (:facing_away, none) => :out_of_view
   }
 }
 

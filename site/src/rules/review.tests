@@ -24,7 +24,7 @@ test "each way of calling or missing an incident gets its own verdict" {
     [50, 120, 221, 605, 760],
   )
   expect marked.findings.map(it => it.verdict())
-    == [:called, :late, :missed, :blocked, :facing_away, :guessed, :guessed]
+    == [:called, :late, :missed, :blocked, :out_of_view, :guessed, :guessed]
   expect marked.findings[1].reaction == 21
   expect marked.strays == [50]
   expect totals(marked) == [1, 4, 2, 3]

@@ -13,7 +13,7 @@ pub const half_field_of_view = 45  // Degrees to each side.
 claim 2 * body_radius == 50 and half_field_of_view == 45
 
 // `by` is the index of the nearest body that's in the way.
-pub type Sight = clear | out_of_view | blocked(by: Size)
+pub type Sight = clear | facing_away | blocked(by: Size)
 
 pub spec fn is_ahead(stance: Stance, target: Point) -> Bool {
   is_in_view(stance.place(), direction_of(stance.heading), target)
@@ -36,12 +36,12 @@ pub spec fn is_visible(stance: Stance, target: Point, bodies: [Point]) -> Bool {
 // umpire has to look through the gap between them.
 pub fn look(stance: Stance, target: Point, bodies: [Point]) -> Sight {
   claim (result == :clear) == is_visible(stance, target, bodies)
-  claim (result == :out_of_view) == not is_ahead(stance, target)
+  claim (result == :facing_away) == not is_ahead(stance, target)
   claim if result is :blocked(by) {
     by < bodies.size and is_in_the_way(stance.place(), target, bodies[by])
   }
 
-  if not is_in_view(stance.place(), direction_of(stance.heading), target) { return :out_of_view }
+  if not is_in_view(stance.place(), direction_of(stance.heading), target) { return :facing_away }
   if nearest_blocker(stance.place(), target, bodies) is some(by) { :blocked(by) } else { :clear }
 }
 

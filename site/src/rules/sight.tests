@@ -6,10 +6,10 @@ const ahead = Point { x: 2150, y: 625 }
 
 test "the field of view ends 45 degrees to each side" {
   expect look(umpire, Point { x: 2650, y: 1125 }, []) == :clear
-  expect look(umpire, Point { x: 2651, y: 1125 }, []) == :out_of_view
+  expect look(umpire, Point { x: 2651, y: 1125 }, []) == :facing_away
   expect look(umpire, Point { x: 1650, y: 1125 }, []) == :clear
-  expect look(umpire, Point { x: 1649, y: 1125 }, []) == :out_of_view
-  expect look(umpire, Point { x: 2150, y: 1900 }, []) == :out_of_view
+  expect look(umpire, Point { x: 1649, y: 1125 }, []) == :facing_away
+  expect look(umpire, Point { x: 2150, y: 1900 }, []) == :facing_away
 }
 
 test "a body blocks a line that cuts it, but not one that grazes it" {
@@ -37,5 +37,5 @@ test "the field of view agrees with a protractor" (stance: Stance, target: Point
 
   // The angle is rounded to a degree, so 45 itself could be on either side of the edge.
   if angle < half_field_of_view { expect look(stance, target, []) == :clear }
-  if angle > half_field_of_view { expect look(stance, target, []) == :out_of_view }
+  if angle > half_field_of_view { expect look(stance, target, []) == :facing_away }
 }

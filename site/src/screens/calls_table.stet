@@ -48,7 +48,7 @@ pub view CallsTable(attack: Play, marked: Review) {
 
 table describe(sight: Sight) -> Str {
   :clear       => "Clear"
-  :out_of_view => "Facing away"
+  :facing_away => "Facing away"
   :blocked(_)  => "Blocked"
 }
 

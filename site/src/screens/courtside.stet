@@ -41,7 +41,7 @@ pub view Courtside() {
       >
         if session.shows_guide {
           <GuideOnMap
-            guide={session.guide_run}
+            guide_run={session.guide_run}
             tick={@tick}
             share={session.trainee.time - F64(@tick)}
           />

@@ -19,7 +19,7 @@ table meaning(lesson: Lesson) -> Str {
   :guess    => "Whistled without seeing a foul"
 }
 
-pub view Debrief(attack: Play, run: Route, guide: Route, whistles: [Size]) {
+pub view Debrief(attack: Play, run: Route, guide_run: Route, whistles: [Size]) {
   live marked = Review(attack, run, whistles)
   live better = planner.suggest(attack, run)
 
@@ -57,7 +57,7 @@ pub view Debrief(attack: Play, run: Route, guide: Route, whistles: [Size]) {
           <dd class="muted">{meaning(lesson)}</dd>
           if lesson == :position and @marked.count(:position) > 0 {
             <dd class="by-guide">
-              "The guide saw {seen_of_unseen(attack.incidents, run, guide)} of the {@marked.count(:position)}"
+              "The guide saw {seen_of_unseen(attack.incidents, run, guide_run)} of the {@marked.count(:position)}"
             </dd>
           }
         </div>
@@ -69,13 +69,13 @@ pub view Debrief(attack: Play, run: Route, guide: Route, whistles: [Size]) {
       </p>
     }
     <p class="kept-up">
-      <b>"Kept up: {kept_up(run, guide)}%"</b>
+      <b>"Kept up: {kept_up(run, guide_run)}%"</b>
       if @better is some(better) {
-        <b class="suggested">"Suggested route: {kept_up(better, guide)}%"</b>
+        <b class="suggested">"Suggested route: {kept_up(better, guide_run)}%"</b>
       }
       <small class="muted">"The share of the play spent within 3 m of the guide"</small>
     </p>
-    <Study attack={attack} run={run} guide={guide} better={@better} marked={@marked}/>
+    <Study attack={attack} run={run} guide_run={guide_run} better={@better} marked={@marked}/>
     <h3>"Every incident and whistle"</h3>
     <CallsTable attack={attack} marked={@marked}/>
   </div>

@@ -165,17 +165,17 @@ test "the debrief gives Kept up, beside that of the suggested route that it char
   expect_what_the_guide_saw_in_schools_1(tab)
 
   // A line has an x and a y for each tick, and a spot is one unit high.
-  (guide, suggested) =
+  (guide_line, suggested) =
     (numbers_in(tab, ".route.guide", "d"), numbers_in(tab, ".route.suggested", "d"))
   var near = 0
   for tick in 0..611 {
-    if (guide[2 * tick + 1] - suggested[2 * tick + 1]).abs() <= 15.0 { near += 1 }
+    if (guide_line[2 * tick + 1] - suggested[2 * tick + 1]).abs() <= 15.0 { near += 1 }
   }
 
   expect tab.texts(css(".kept-up b")) == ["Kept up: 34%", "Suggested route: {100 * near / 611}%"]
 
   // Spot 0 is at 152, so the guide goes from halfway to 2 m past the corner.
-  expect guide[..2] == [70.0, 143.0] and guide[2 * 610..] == [590.0, 52.0]
+  expect guide_line[..2] == [70.0, 143.0] and guide_line[2 * 610..] == [590.0, 52.0]
 }
 
 test "with no route to suggest, the debrief still has Kept up and the guide's route" {

@@ -17,7 +17,7 @@ import ../rules/review { Review }
 import ../rules/route { Route }
 import ../rules/vector { Vector }
 
-pub view Study(attack: Play, run: Route, guide: Route, better: Route?, marked: Review) {
+pub view Study(attack: Play, run: Route, guide_run: Route, better: Route?, marked: Review) {
   var playhead = Playhead.opening(attack.incidents, marked)
 
   live time = @playhead.time
@@ -38,13 +38,13 @@ pub view Study(attack: Play, run: Route, guide: Route, better: Route?, marked: R
   <div class="study">
     <div class="stack">
       <Overhead attack={attack} run={run} better={better} chosen={@chosen} time={@time}/>
-      <RouteChart attack={attack} run={run} guide={guide} better={better} time={@time}/>
+      <RouteChart attack={attack} run={run} guide_run={guide_run} better={better} time={@time}/>
     </div>
     <div class="stack">
       <Account
         attack={attack}
         run={run}
-        guide={guide}
+        guide_run={guide_run}
         marked={marked}
         chosen={@chosen}
         on.choose={@playhead = Playhead.at_incident(attack.incidents, value)}
@@ -88,7 +88,7 @@ pub view Study(attack: Play, run: Route, guide: Route, better: Route?, marked: R
 view Account(
   attack: Play,
   run: Route,
-  guide: Route,
+  guide_run: Route,
   marked: Review,
   chosen: Size,
   on.choose: Size,
@@ -98,7 +98,7 @@ view Account(
   live verdict = @finding.verdict()
   live sentences = [
     advice.about_sight(@incident, run.at(@incident.tick)),
-    advice.about_guide(@incident, run.at(@incident.tick), guide.at(@incident.tick)),
+    advice.about_guide(@incident, run.at(@incident.tick), guide_run.at(@incident.tick)),
     advice.about_whistle(@incident, @finding, marked.strays),
   ]
 
@@ -183,7 +183,7 @@ view Outlook(caption: Str, attack: Play, run: Route, incident: Incident, time: F
   live shown = Scene(attack, run, time)
   live place = Vector.at(incident.place)
   live is_close =
-    time == F64(incident.tick) and incident.sight_from(run.at(incident.tick)) != :out_of_view
+    time == F64(incident.tick) and incident.sight_from(run.at(incident.tick)) != :facing_away
 
   <figure ...>
     <EyeView
