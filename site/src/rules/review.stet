@@ -13,27 +13,27 @@ pub table Lesson | title: Str {
   guess          | "Guesses"
 }
 
-pub table Verdict | title: Str             | lesson: Lesson {
-  called          | "Good call"            | :good
-  late            | "Late whistle"         | :reaction
-  missed          | "Missed in plain view" | :reaction
-  blocked         | "View blocked"         | :position
-  out_of_view     | "Out of view"          | :position
-  guessed         | "Lucky guess"          | :guess
+// A verdict counts once under each of its lessons. Where a trainee stood doesn't depend on whether
+// she whistled, so a lucky guess has two.
+pub table Verdict | title: Str             | lessons: List<Lesson> {
+  called          | "Good call"            | [:good]
+  late            | "Late whistle"         | [:reaction]
+  missed          | "Missed in plain view" | [:reaction]
+  blocked         | "View blocked"         | [:position]
+  out_of_view     | "Out of view"          | [:position]
+  guessed         | "Lucky guess"          | [:guess, :position]
 }
 
-// Where a trainee stood doesn't depend on whether she whistled, so a lucky guess has two lessons.
-fn Verdict.counts_under(self, lesson: Lesson) -> Bool {
-  lesson == @lesson or (self == :guessed and lesson == :position)
-}
+// The debrief shows a verdict in this lesson's color.
+pub fn Verdict.main_lesson(self) -> Lesson { @lessons[0] }
 
 // `reaction` is the number of ticks from the incident to its whistle, if it had one.
 pub data Finding { sight: Sight, reaction: Size? }
 
 pub fn Finding.verdict(self) -> Verdict {
   // Nobody is praised for calling what they couldn't see, or is called slow for missing it.
-  claim (result.lesson == :good or result.lesson == :reaction) == (@sight == :clear)
-  claim (result.lesson == :guess) == (@sight != :clear and @reaction is not none)
+  claim (result.main_lesson() == :good or result.main_lesson() == :reaction) == (@sight == :clear)
+  claim (result.main_lesson() == :guess) == (@sight != :clear and @reaction is not none)
   claim (result == :called)
     == (@sight == :clear and @reaction is some(ticks) and ticks <= prompt_limit)
   claim (result == :missed) == (@sight == :clear and @reaction is none)
@@ -62,7 +62,7 @@ pub fn Review.new(attack: Play, run: Route, blown: [Size]) -> Review {
 
   // Nobody is praised or called slow over an incident that was out of view or blocked.
   claim every i, incident in incidents {
-    (result.findings[i].verdict().lesson is :good | :reaction)
+    (result.findings[i].verdict().main_lesson() is :good | :reaction)
       == incident.is_visible_from(run.at(incident.tick))
   }
 
@@ -171,7 +171,7 @@ pub fn Review.count(self, lesson: Lesson) -> Int {
   }
 
   strays = if lesson == :guess { @strays.size } else { 0 }
-  @findings.count(finding => finding.verdict().counts_under(lesson)) + strays
+  @findings.count(finding => finding.verdict().lessons.has(lesson)) + strays
 }
 
 pub fn Review.seen(self) -> Size {

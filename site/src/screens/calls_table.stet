@@ -72,7 +72,7 @@ fn list_calls(attack: Play, marked: Review) -> List<Call> {
       seen: describe(finding.sight),
       reaction: finding.reaction.map(ticks => Int(ticks)),
       verdict: finding.verdict().title,
-      lesson: finding.verdict().lesson,
+      lesson: finding.verdict().main_lesson(),
     })
   }
 

@@ -105,7 +105,7 @@ view Account(
   <Numbers attack={attack} marked={marked} chosen={chosen} on.choose={on.choose(value)}/>
   <tabs.Panel id="incidents" class="account">
     <h3>
-      <span class="verdict lesson-{@verdict.lesson.name}">"{@verdict.title}. "</span>
+      <span class="verdict lesson-{@verdict.main_lesson().name}">"{@verdict.title}. "</span>
       {advice.what_happened(@incident)}
     </h3>
     <p>{@sentences.filter(it => not it.is_empty()).join(" ")}</p>
@@ -133,7 +133,7 @@ view Numbers(attack: Play, marked: Review, chosen: Size, on.choose: Size) {
     view label(index) {
       <span class="sr-only">"Incident "</span>
       <span
-        class="counter lesson-{marked.findings[index].verdict().lesson.name}"
+        class="counter lesson-{marked.findings[index].verdict().main_lesson().name}"
         on.mount={choose_on_click(element, index)}
       >
         "{index + 1}"
