@@ -38,13 +38,8 @@ view Page() {
       <button class="ghost" on.click={open_help()}>"How it works"</button>
     </header>
     <main>
-      if session.phase == :finished {
-        <Debrief
-          attack={session.attack}
-          run={session.trainee.run}
-          guide_run={session.guide_run}
-          whistles={session.trainee.whistles}
-        />
+      if session.phase is :finished(played) {
+        <Debrief played={played}/>
       } else {
         <Courtside/>
         if session.phase == :ready and not session.book.value.entries.is_empty() {

@@ -12,7 +12,7 @@ live commands: List<Command<Shortcut>> = match session.phase {
     Command { id: :pause, label: "Pause", keys: "p" },
   ]
   :paused => [Command { id: :resume, label: "Resume", keys: "p" }]
-  :ready | :finished => []
+  :ready | :finished(_) => []
 }
 
 var listener = shortcuts.Listener()

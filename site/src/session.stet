@@ -5,14 +5,13 @@ import ./rules/attempt { Attempt }
 import ./rules/controls { Controls, Move }
 import ./rules/court { Point }
 import ./rules/drill { Drill }
+import ./rules/finished_play { FinishedPlay }
 import ./rules/guide
-import ./rules/keeping_up { kept_up }
 import ./rules/logbook { Logbook }
 import ./rules/play { Play }
-import ./rules/review { Review }
 import ./sound
 
-pub type Phase = ready | running | paused | finished
+pub type Phase = ready | running | paused | finished(FinishedPlay)
 
 pub live book = storage.slot("logbook", Logbook {})
 
@@ -86,10 +85,9 @@ task run_play {
 }
 
 fn finish() {
-  @phase = :finished
-  (played, marked) = (@chosen, Review(@attack, @trainee.run, @trainee.whistles))
-  (share, is_guided) = (kept_up(@trainee.run, @guide_run), @wants_guide)
-  @book.change(it => it.add(played, marked, share, is_guided))
+  (played, is_guided) = (FinishedPlay(@attack, @trainee, @guide_run), @wants_guide)
+  @phase = :finished(played)
+  @book.change(it => it.add(played.attack.drill, played.marked, played.kept_up, is_guided))
 }
 
 pub fn clear_logbook() { @book.set(Logbook {}) }

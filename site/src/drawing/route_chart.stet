@@ -1,5 +1,6 @@
 // Routes against time. On the map a route doubles back over itself, and here it's spread out.
 import ../rules/court { Spot, corner_spot, halfway_spot, last_spot }
+import ../rules/finished_play { FinishedPlay }
 import ../rules/play { Play }
 import ../rules/route { Route, ticks_per_second }
 import ../rules/vector { Vector }
@@ -18,20 +19,22 @@ const landmarks: List<(Spot, Text)> = [
   (last_spot, "Post"),
 ]
 
-pub view RouteChart(attack: Play, run: Route, guide_run: Route, better: Route?, time: F64) {
+pub view RouteChart(played: FinishedPlay, time: F64) {
   <svg
     class="chart"
     viewBox="0 0 600 172"
     role="img"
     aria-label="How far along the lines each route was, through the play"
   >
-    <Plot attack={attack} run={run} guide_run={guide_run} better={better}/>
-    <path class="now" d="M {x_of(attack, time)} {top} V {bottom}"/>
+    <Plot played={played}/>
+    <path class="now" d="M {x_of(played.attack, time)} {top} V {bottom}"/>
   </svg>
 }
 
 // This is all that stays still during a replay.
-view Plot(attack: Play, run: Route, guide_run: Route, better: Route?) {
+view Plot(played: FinishedPlay) {
+  attack = played.attack
+
   for (spot, name) in landmarks key spot {
     <path class="grid" d="M {left} {y_of(spot)} H {right}"/>
     <text x={left - 6.0} y={y_of(spot) + 4.0} text-anchor="end">{name}</text>
@@ -50,9 +53,9 @@ view Plot(attack: Play, run: Route, guide_run: Route, better: Route?) {
       d={clear_stretches(incident).map(((from, to)) => bar_between(x, from, to)).join("")}
     />
   }
-  <path class="route guide" d={line_of(attack, guide_run)}/>
-  if better is some(route) { <path class="route suggested" d={line_of(attack, route)}/> }
-  <path class="route own" d={line_of(attack, run)}/>
+  <path class="route guide" d={line_of(attack, played.guide_run)}/>
+  if played.better is some(route) { <path class="route suggested" d={line_of(attack, route)}/> }
+  <path class="route own" d={line_of(attack, played.run)}/>
 }
 
 fn x_of(attack: Play, time: F64) -> F64 { left + (right - left) * time / F64(attack.last_tick()) }

@@ -3,9 +3,8 @@
 import ./ball { ball_at }
 import ./court { Point, Spot, corner_spot, distance_squared, place_of, spot_spacing }
 import ./heading { heading_to }
-import ./play { Incident, Play }
+import ./play { Play }
 import ./route { Route, Stance, starting_stance }
-import ./visibility { count_seen }
 
 const goal_line_spot = corner_spot + 200 / spot_spacing
 
@@ -37,16 +36,6 @@ fn target(ball: Point) -> Spot {
 
   if ball.is_in_goal_circle() { return goal_line_spot }
   (ball.x - place_of(0).x + spot_spacing / 2).floor_div(spot_spacing).clamp(0, corner_spot)
-}
-
-// How many of the incidents under Poor position the guide saw. No whistle comes into it.
-pub fn seen_of_unseen(incidents: [Incident], run: Route, guide_run: Route) -> Size {
-  claim result == incidents.count(it => {
-    it.is_visible_from(guide_run.at(it.tick)) and not it.is_visible_from(run.at(it.tick))
-  })
-
-  unseen = incidents.filter(it => it.sight_from(run.at(it.tick)) != :clear)
-  count_seen(unseen, guide_run)
 }
 
 spec fn ball_place(attack: Play, tick: Int) -> Point { ball_at(attack, F64(tick)).place.rounded() }

@@ -2,8 +2,8 @@
 import fields
 import extra/data_table { column }
 import ../rules/advice
-import ../rules/play { Play }
-import ../rules/review { Lesson, Review }
+import ../rules/finished_play { FinishedPlay }
+import ../rules/review { Lesson }
 import ../rules/sight { Sight }
 
 data Call {
@@ -18,7 +18,7 @@ data Call {
 
 Call is fields.Fields
 
-pub view CallsTable(attack: Play, marked: Review) {
+pub view CallsTable(played: FinishedPlay) {
   live columns = [
     column("event", "What happened", cell_class: "wrap"),
     column("tick", "Time", numeric: true),
@@ -27,7 +27,7 @@ pub view CallsTable(attack: Play, marked: Review) {
     column("verdict", "Verdict"),
   ]
   live calls = data_table.table(
-    list_calls(attack, marked),
+    list_calls(played),
     call => call.id,
     @columns,
     default_sort: "tick",
@@ -52,19 +52,19 @@ table describe(sight: Sight) -> Str {
   :blocked(_)  => "Blocked"
 }
 
-fn list_calls(attack: Play, marked: Review) -> List<Call> {
-  var calls = marked.strays.map(tick => Call {
+fn list_calls(played: FinishedPlay) -> List<Call> {
+  var calls = played.marked.strays.map(tick => Call {
     id: "stray {tick}",
     tick,
-    event: advice.about_stray(attack, tick),
+    event: advice.about_stray(played.attack, tick),
     seen: "–",
     reaction: none,
     verdict: "Wrong guess",
     lesson: :guess,
   })
 
-  for index, incident in attack.incidents {
-    finding = marked.findings[index]
+  for index, incident in played.attack.incidents {
+    finding = played.marked.findings[index]
     calls.push(Call {
       id: "incident {index}",
       tick: incident.tick,

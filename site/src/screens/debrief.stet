@@ -1,11 +1,8 @@
 // The screen after a play.
 import icons { Icon }
-import ../rules/guide { seen_of_unseen }
+import ../rules/finished_play { FinishedPlay }
 import ../rules/keeping_up { kept_up }
-import ../rules/planner
-import ../rules/play { Play }
-import ../rules/review { Lesson, Review }
-import ../rules/route { Route }
+import ../rules/review { Lesson }
 import ../rules/visibility { count_seen }
 import ../session
 import ./calls_table { CallsTable }
@@ -19,21 +16,21 @@ table meaning(lesson: Lesson) -> Str {
   :guess    => "Whistled without seeing a foul"
 }
 
-pub view Debrief(attack: Play, run: Route, guide_run: Route, whistles: [Size]) {
-  live marked = Review(attack, run, whistles)
-  live better = planner.suggest(attack, run)
+pub view Debrief(played: FinishedPlay) {
+  live attack = played.attack
+  live marked = played.marked
 
   <div class="debrief stack">
     <header class="row">
       // The focus comes here and not to a button, which a last-second whistle would press.
       <hgroup tabindex="-1" autofocus on.keydown.space.prevent={}>
         <small class="muted">
-          "Debrief · {attack.drill.level.title} play {attack.drill.number}"
+          "Debrief · {@attack.drill.level.title} play {@attack.drill.number}"
         </small>
-        <h2>"You could see {@marked.seen()} of {attack.incidents.size} incidents"</h2>
+        <h2>"You could see {@marked.seen()} of {@attack.incidents.size} incidents"</h2>
         <p>
-          if @better is some(better) {
-            "The suggested route sees {count_seen(attack.incidents, better)}, at your own running speed."
+          if played.better is some(better) {
+            "The suggested route sees {count_seen(@attack.incidents, better)}, at your own running speed."
           } else {
             "No route would have seen more."
           }
@@ -41,10 +38,10 @@ pub view Debrief(attack: Play, run: Route, guide_run: Route, whistles: [Size]) {
       </hgroup>
       <GuideSwitch/>
       <div class="row">
-        <button on.click={session.start(attack.drill)}>
+        <button on.click={session.start(@attack.drill)}>
           <Icon name={icons.rotate_ccw}/>"Try it again"
         </button>
-        <button class="primary" on.click={session.set_up(attack.drill.next())}>
+        <button class="primary" on.click={session.set_up(@attack.drill.next())}>
           "Next play"<Icon name={icons.arrow_right}/>
         </button>
       </div>
@@ -57,7 +54,7 @@ pub view Debrief(attack: Play, run: Route, guide_run: Route, whistles: [Size]) {
           <dd class="muted">{meaning(lesson)}</dd>
           if lesson == :position and @marked.count(:position) > 0 {
             <dd class="by-guide">
-              "The guide saw {seen_of_unseen(attack.incidents, run, guide_run)} of the {@marked.count(:position)}"
+              "The guide saw {played.seen_only_by_guide()} of the {@marked.count(:position)}"
             </dd>
           }
         </div>
@@ -69,14 +66,14 @@ pub view Debrief(attack: Play, run: Route, guide_run: Route, whistles: [Size]) {
       </p>
     }
     <p class="kept-up">
-      <b>"Kept up: {kept_up(run, guide_run)}%"</b>
-      if @better is some(better) {
-        <b class="suggested">"Suggested route: {kept_up(better, guide_run)}%"</b>
+      <b>"Kept up: {played.kept_up}%"</b>
+      if played.better is some(better) {
+        <b class="suggested">"Suggested route: {kept_up(better, played.guide_run)}%"</b>
       }
       <small class="muted">"The share of the play spent within 3 m of the guide"</small>
     </p>
-    <Study attack={attack} run={run} guide_run={guide_run} better={@better} marked={@marked}/>
+    <Study played={played}/>
     <h3>"Every incident and whistle"</h3>
-    <CallsTable attack={attack} marked={@marked}/>
+    <CallsTable played={played}/>
   </div>
 }

@@ -24,7 +24,7 @@ pub view PressGuard() {
   if session.phase == :running and @starting_press is some((x, y)) {
     <div class="cover fingertip" style.left="{x}px" style.top="{y}px"></div>
   }
-  if session.phase == :finished { <WindowCover/> }
+  if session.phase is :finished(_) { <WindowCover/> }
 }
 
 view WindowCover() {

@@ -11,18 +11,18 @@ import ../drawing/scene { Scene }
 import ../drawing/sightlines { ClearStretches, Pin, Sightline, SuggestedTrack }
 import ../frames { ticks_between }
 import ../rules/advice
+import ../rules/finished_play { FinishedPlay }
 import ../rules/play { Incident, Play }
 import ../rules/playhead { Playhead, indexes_of }
-import ../rules/review { Review }
 import ../rules/route { Route }
 import ../rules/vector { Vector }
 
-pub view Study(attack: Play, run: Route, guide_run: Route, better: Route?, marked: Review) {
-  var playhead = Playhead.opening(attack.incidents, marked)
+pub view Study(played: FinishedPlay) {
+  var playhead = Playhead.opening(played.attack.incidents, played.marked)
 
   live time = @playhead.time
-  live chosen = @playhead.chosen(attack.incidents)
-  live incident = attack.incidents[@chosen]
+  live chosen = @playhead.chosen(played.attack.incidents)
+  live incident = played.attack.incidents[@chosen]
 
   task replay {
     run while @playhead.is_replaying()
@@ -37,24 +37,27 @@ pub view Study(attack: Play, run: Route, guide_run: Route, better: Route?, marke
 
   <div class="study">
     <div class="stack">
-      <Overhead attack={attack} run={run} better={better} chosen={@chosen} time={@time}/>
-      <RouteChart attack={attack} run={run} guide_run={guide_run} better={better} time={@time}/>
+      <Overhead played={played} chosen={@chosen} time={@time}/>
+      <RouteChart played={played} time={@time}/>
     </div>
     <div class="stack">
       <Account
-        attack={attack}
-        run={run}
-        guide_run={guide_run}
-        marked={marked}
+        played={played}
         chosen={@chosen}
-        on.choose={@playhead = Playhead.at_incident(attack.incidents, value)}
+        on.choose={@playhead = Playhead.at_incident(played.attack.incidents, value)}
       />
-      <Outlook caption="Your view" attack={attack} run={run} incident={@incident} time={@time}/>
-      if better is some(route) {
+      <Outlook
+        caption="Your view"
+        attack={played.attack}
+        run={played.run}
+        incident={@incident}
+        time={@time}
+      />
+      if played.better is some(route) {
         <Outlook
           class="suggested"
           caption="From the suggested route"
-          attack={attack}
+          attack={played.attack}
           run={route}
           incident={@incident}
           time={@time}
@@ -66,17 +69,17 @@ pub view Study(attack: Play, run: Route, guide_run: Route, better: Route?, marke
           aria-label="Replay time"
           aria-valuetext={advice.seconds(@time.to_int_clamped())}
           min="0"
-          max={attack.last_tick()}
+          max={played.attack.last_tick()}
           value={@time.floor()}
           on.input={@playhead = Playhead.at(value)}
         />
         <span class="clock">{advice.seconds(@time.to_int_clamped())}</span>
       </label>
       <div class="row">
-        <button on.click={@playhead = Playhead.build_up(attack.incidents, @chosen)}>
+        <button on.click={@playhead = Playhead.build_up(played.attack.incidents, @chosen)}>
           <Icon name={icons.play}/>"Replay the build-up"
         </button>
-        <button on.click={@playhead = Playhead.whole_play(attack.last_tick())}>
+        <button on.click={@playhead = Playhead.whole_play(played.attack.last_tick())}>
           "Replay it all"
         </button>
         if @playhead.is_replaying() { <button on.click={@playhead.stop()}>"Stop"</button> }
@@ -85,24 +88,18 @@ pub view Study(attack: Play, run: Route, guide_run: Route, better: Route?, marke
   </div>
 }
 
-view Account(
-  attack: Play,
-  run: Route,
-  guide_run: Route,
-  marked: Review,
-  chosen: Size,
-  on.choose: Size,
-) {
-  live incident = attack.incidents[chosen]
-  live finding = marked.findings[chosen]
+view Account(played: FinishedPlay, chosen: Size, on.choose: Size) {
+  live incident = played.attack.incidents[chosen]
+  live finding = played.marked.findings[chosen]
   live verdict = @finding.verdict()
+  live stance = played.run.at(@incident.tick)
   live sentences = [
-    advice.about_sight(@incident, run.at(@incident.tick)),
-    advice.about_guide(@incident, run.at(@incident.tick), guide_run.at(@incident.tick)),
-    advice.about_whistle(@incident, @finding, marked.strays),
+    advice.about_sight(@incident, @stance),
+    advice.about_guide(@incident, @stance, played.guide_run.at(@incident.tick)),
+    advice.about_whistle(@incident, @finding, played.marked.strays),
   ]
 
-  <Numbers attack={attack} marked={marked} chosen={chosen} on.choose={on.choose(value)}/>
+  <Numbers played={played} chosen={chosen} on.choose={on.choose(value)}/>
   <tabs.Panel id="incidents" class="account">
     <h3>
       <span class="verdict lesson-{@verdict.main_lesson().name}">"{@verdict.title}. "</span>
@@ -115,7 +112,7 @@ view Account(
 // It takes two listeners to hear every choice. The arrow keys, Home and End make no click, so only
 // on.select hears those. But it's silent when the chosen number is pressed again, so only a click
 // tells of that. Both hear a press of any other number, and choosing it twice does no harm.
-view Numbers(attack: Play, marked: Review, chosen: Size, on.choose: Size) {
+view Numbers(played: FinishedPlay, chosen: Size, on.choose: Size) {
   // An on.click round the tabs doesn't hear their buttons, so this listens to the button itself.
   // Its click comes from a finger, Enter and Space too.
   fn choose_on_click(number: HTMLElement, index: Size) {
@@ -126,14 +123,14 @@ view Numbers(attack: Play, marked: Review, chosen: Size, on.choose: Size) {
   <tabs.Tabs
     id="incidents"
     aria-label="Incidents"
-    items={indexes_of(attack.incidents)}
+    items={indexes_of(played.attack.incidents)}
     selected={chosen}
     on.select={on.choose(value)}
   >
     view label(index) {
       <span class="sr-only">"Incident "</span>
       <span
-        class="counter lesson-{marked.findings[index].verdict().main_lesson().name}"
+        class="counter lesson-{played.marked.findings[index].verdict().main_lesson().name}"
         on.mount={choose_on_click(element, index)}
       >
         "{index + 1}"
@@ -142,26 +139,26 @@ view Numbers(attack: Play, marked: Review, chosen: Size, on.choose: Size) {
   </tabs.Tabs>
 }
 
-view Overhead(attack: Play, run: Route, better: Route?, chosen: Size, time: F64) {
-  live incident = attack.incidents[chosen]
+view Overhead(played: FinishedPlay, chosen: Size, time: F64) {
+  live incident = played.attack.incidents[chosen]
 
   <Zoomable label="Sightlines" most={4.0}>
     <CourtMap
-      shown={Scene(attack, run, time)}
+      shown={Scene(played.attack, played.run, time)}
       shows_hidden
       aria-label="Your sightline to each incident"
     >
       <ClearStretches incident={@incident}/>
-      if better is some(route) {
-        <SuggestedTrack better={route} incidents={attack.incidents}/>
+      if played.better is some(route) {
+        <SuggestedTrack better={route} incidents={played.attack.incidents}/>
         <Sightline incident={@incident} stance={route.at(@incident.tick)} is_suggested/>
-        <Umpire at={Scene(attack, route, time).umpire} is_suggested/>
+        <Umpire at={Scene(played.attack, route, time).umpire} is_suggested/>
       }
-      for index, other in attack.incidents key index {
-        <Sightline incident={other} stance={run.at(other.tick)} is_faint={index != chosen}/>
+      for index, other in played.attack.incidents key index {
+        <Sightline incident={other} stance={played.run.at(other.tick)} is_faint={index != chosen}/>
         <Pin
           incident={other}
-          stance={run.at(other.tick)}
+          stance={played.run.at(other.tick)}
           number={index + 1}
           is_faint={index != chosen}
         />
@@ -172,7 +169,7 @@ view Overhead(attack: Play, run: Route, better: Route?, chosen: Size, time: F64)
     <li class="seen">"Seen"</li>
     <li class="unseen">"Not seen"</li>
     <li class="own">"You"</li>
-    if better is not none { <li class="suggested">"Suggested route"</li> }
+    if played.better is not none { <li class="suggested">"Suggested route"</li> }
     <li class="guide">"The guide, on the chart"</li>
     <li class="stretch">"Places with a clear view"</li>
   </ul>
